@@ -1,0 +1,25 @@
+# Notes
+
+## Open questions
+SPEC.md leaves these open. Each says what the program does today.
+
+1. **Does an invalid bid that won get anything back?** No. It keeps its logged price, even if its view is invalid too, because the refunds are for honest bidding. The other bids of that advertiser are corrected as usual, unless the advertiser itself is ruled fraudulent.
+2. **Does "beat the next best bid" mean match it or pass it?** Match it, since the placement already holds its slot. The price is rounded up to a millionth.
+3. **What if a logged price isn't what the price rule gives?** It stands, unless the rulings lower the rule's price. Then the placement costs the lower of the logged price and the recomputed one.
+4. **Which part of a credit does a cap eat first?** The invalid views. They're removed first, at their logged prices, and the cap is applied. What the new prices save after that counts as inflated prices. The total is the same in either order.
+
+## Rules that must always hold
+1. A correction never raises an advertiser's bill.
+2. Nobody is charged for an ad that wasn't shown, and every placement that ran is kept.
+3. A valid placement never costs less than its minimum price before budget caps.
+4. Spending that a cap had already forgiven is never refunded as well.
+5. An honest advertiser pays nothing for an invalid view, and a price that an invalid bid pushed up comes down to what beats the next best valid bid.
+6. A credit's two parts, invalid views and inflated prices, add up to exactly what the bill fell by.
+7. Nobody gets a credit that no ruling caused, and a fraudulent bidder gets none.
+
+## Other rules
+- An advertiser's own bids never set its price.
+- A bid below a placement's minimum price couldn't have taken that slot, so it doesn't set that price.
+- A bid that scored higher than a placement doesn't set its price, even if that bid wasn't shown.
+- Of two bids with the same score, the one in the earlier slot ranks higher, and one that wasn't shown ranks last.
+- A bid whose view was invalid is still a valid bid, and still sets other prices.
