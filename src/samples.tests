@@ -1,5 +1,7 @@
-// Short ways for tests to write bids.
-import ./auction { Amount, Bid, Placement, Quality, Slot }
+// Short ways for tests to write auctions and rulings.
+import time
+import ./auction { Amount, Auction, Bid, Placement, Quality, Slot }
+import ./rulings { AdInAuction, Rulings }
 
 // A bid that wasn't shown. Its ad has the advertiser's name.
 pub fn lost(advertiser: Str, amount: Amount, quality: Quality = 1) -> Bid {
@@ -15,4 +17,23 @@ pub fn won(
   minimum_price: Amount = 1,
 ) -> Bid {
   Bid { ..lost(advertiser, amount, quality), placement: Placement { slot, minimum_price, price } }
+}
+
+pub fn january(day: Int) -> time.Date { time.Date.of(2027, 1, day) else panic("that's a date") }
+
+pub fn auction_of(id: Str, bids: [Bid], day: Int = 4) -> Auction {
+  Auction { id, day: january(day), bids }
+}
+
+// Each pair is an auction and an ad.
+pub fn rulings_of(
+  bidders: [Text] = [],
+  bids: [(Text, Text)] = [],
+  views: [(Text, Text)] = [],
+) -> Rulings {
+  Rulings {
+    fraudulent_bidders: Set.of(bidders),
+    invalid_bids: Set.of(bids.map(((auction, ad)) => AdInAuction { auction, ad })),
+    invalid_views: Set.of(views.map(((auction, ad)) => AdInAuction { auction, ad })),
+  }
 }

@@ -1,0 +1,104 @@
+// Works out what each placement of an auction should have cost, before budget caps.
+pub module
+
+import time
+import ./auction { Amount, Auction, Bid, Placement }
+import ./pricing { price_among }
+import ./rulings { Rulings }
+
+pub type Outcome =
+  | unchanged
+  | repriced      // An invalid bid had pushed the price up.
+  | invalid_view  // The view is free.
+  | invalid_bid   // The placement's own bid is invalid, so it earns no credit.
+
+// A placement that really ran, and its corrected price.
+pub type Charge {
+  pub readonly auction: Text,
+  pub readonly day: time.Date,
+  pub readonly ad: Text,
+  pub readonly advertiser: Text,
+  pub readonly placement: Placement,
+  pub readonly corrected_price: Amount,
+  pub readonly outcome: Outcome,
+}
+  // A correction never raises a price.
+  claim @corrected_price <= @placement.price
+
+  // A valid placement never costs less than its minimum price.
+  claim @outcome == :invalid_view or @corrected_price >= @placement.minimum_price
+
+  claim match @outcome {
+    :unchanged | :invalid_bid => @corrected_price == @placement.price
+    :repriced => @corrected_price < @placement.price
+    :invalid_view => @corrected_price == 0
+  }
+
+// Whether this is the right charge for `bid`, which has to be one that was shown.
+pub spec fn is_charge_for(charge: Charge, bid: Bid, auction: Auction, rulings: Rulings) -> Bool {
+  charge.auction == auction.id
+    and charge.day == auction.day
+    and charge.ad == bid.ad
+    and charge.advertiser == bid.advertiser
+    and bid.placement == charge.placement
+    and (charge.outcome == :invalid_bid) == rulings.is_invalid_bid(auction.id, bid)
+    and (charge.outcome == :invalid_view)
+      == (rulings.is_invalid_view(auction.id, bid) and not rulings.is_invalid_bid(auction.id, bid))
+    and (charge.outcome is :invalid_bid | :invalid_view
+      or has_fair_price(charge, bid, auction, rulings))
+}
+
+// If taking out the invalid bids lowers the rule's price, the placement costs no more than the new
+// one, and if it was repriced it costs just that.
+pub spec fn has_fair_price(charge: Charge, bid: Bid, auction: Auction, rulings: Rulings) -> Bool {
+  valid_bids = auction.bids.filter(other => not rulings.is_invalid_bid(auction.id, other))
+  with_all = price_among(bid, charge.placement, auction.bids).units
+  with_valid = price_among(bid, charge.placement, valid_bids).units
+  logged = charge.placement.price.units
+
+  charge.corrected_price.units
+    == if with_valid < with_all { min(with_valid, logged) } else { logged }
+}
+
+// Returns a charge for each placement, in the order of the bids. An ad that lost isn't moved into
+// the slot of an invalid one, since nobody saw it.
+pub fn charges_for(auction: Auction, rulings: Rulings) -> List<Charge> {
+  spec shown = auction.bids.filter(bid => bid.placement is not none)
+
+  claim result.size == shown.size
+  claim every at, charge in result { is_charge_for(charge, shown[at], auction, rulings) }
+
+  valid_bids = auction.bids.filter(bid => not rulings.is_invalid_bid(auction.id, bid))
+  var charges = List<Charge>()
+  for bid in auction.bids {
+    placement = bid.placement else continue
+    (outcome, corrected_price): (Outcome, Amount) = if rulings.is_invalid_bid(auction.id, bid) {
+      (:invalid_bid, placement.price)
+    } else if rulings.is_invalid_view(auction.id, bid) {
+      (:invalid_view, 0)
+    } else {
+      price = fair_price(bid, placement, auction.bids, valid_bids)
+      (if price < placement.price { :repriced } else { :unchanged }, price)
+    }
+
+    charges.push(Charge {
+      auction: auction.id,
+      day: auction.day,
+      ad: bid.ad,
+      advertiser: bid.advertiser,
+      placement,
+      corrected_price,
+      outcome,
+    })
+  }
+
+  charges
+}
+
+// A logged price may differ from the rule's, through a discount or another way of rounding. That's
+// no reason for a credit, so it stands unless the invalid bids made a difference.
+fn fair_price(bid: Bid, placement: Placement, all_bids: [Bid], valid_bids: [Bid]) -> Amount {
+  recomputed = price_among(bid, placement, valid_bids)
+  was_pushed_up = recomputed < price_among(bid, placement, all_bids)
+  if was_pushed_up { min(recomputed, placement.price) } else { placement.price }
+}

@@ -1,0 +1,55 @@
+import ./samples { auction_of, lost, rulings_of, won }
+
+fn corrected(bids: [Bid], rulings: Rulings) -> Text {
+  charges_for(auction_of("a1", bids), rulings)
+    .map(
+      charge => "{charge.ad} {charge.corrected_price.text().without_trailing_zeros()} {charge.outcome.name}"
+    )
+    .join(", ")
+}
+
+fn feed() -> List<Bid> {
+  [won("ann", 9, 1, 7), won("bob", 7, 2, 5), lost("cy", 5), lost("di", 2)]
+}
+
+test "with no rulings, nothing changes" {
+  expect corrected(feed(), rulings_of()) == "ann 7 unchanged, bob 5 unchanged"
+  expect corrected([], rulings_of()) == ""
+}
+
+test "a fraudulent bidder that lost had pushed up the price above it" {
+  expect corrected(feed(), rulings_of(bidders: ["cy"])) == "ann 7 unchanged, bob 2 repriced"
+  expect corrected(feed(), rulings_of(bidders: ["di"])) == "ann 7 unchanged, bob 5 unchanged"
+}
+
+test "a fraudulent winner still pays, and no loser takes its slot" {
+  expect corrected(feed(), rulings_of(bidders: ["bob"])) == "ann 5 repriced, bob 5 invalid_bid"
+  expect corrected(feed(), rulings_of(bidders: ["ann"], views: [("a1", "ann")]))
+    == "ann 7 invalid_bid, bob 5 unchanged"
+}
+
+test "with every rival gone, a placement costs its minimum price" {
+  expect corrected(feed(), rulings_of(bidders: ["bob", "cy", "di"]))
+    == "ann 1 repriced, bob 5 invalid_bid"
+}
+
+test "one bid is invalid only in its own auction" {
+  expect corrected(feed(), rulings_of(bids: [("a1", "cy")])) == "ann 7 unchanged, bob 2 repriced"
+  expect corrected(feed(), rulings_of(bids: [("a2", "cy")])) == "ann 7 unchanged, bob 5 unchanged"
+}
+
+test "an invalid view is free, and its bid still sets the price above it" {
+  expect corrected(feed(), rulings_of(views: [("a1", "bob")]))
+    == "ann 7 unchanged, bob 0 invalid_view"
+}
+
+test "a discounted price is never raised" {
+  bids = [won("ann", 9, 1, 3), lost("cy", 7), lost("di", 5)]
+  expect corrected(bids, rulings_of(bidders: ["cy"])) == "ann 3 unchanged"
+}
+
+test "a price above the rule's earns no credit unless an invalid bid set it" {
+  bids = [won("ann", 9, 1, 7.01), lost("cy", 7), lost("di", 5)]
+  expect corrected(bids, rulings_of(bidders: ["di"])) == "ann 7.01 unchanged"
+  expect corrected(bids, rulings_of(bidders: ["cy"])) == "ann 5 repriced"
+}
