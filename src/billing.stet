@@ -62,3 +62,26 @@ pub fn Bill.capped(spending: Spending, budget: Amount) -> Bill {
     corrected,
   }
 }
+
+pub spec fn Bill.is_sum_of(self, bills: [Bill]) -> Bool {
+  @billed.units == bills.sum(bill => bill.billed.units)
+    and @invalid_views.units == bills.sum(bill => bill.invalid_views.units)
+    and @inflated_prices.units == bills.sum(bill => bill.inflated_prices.units)
+    and @corrected.units == bills.sum(bill => bill.corrected.units)
+}
+
+pub fn Bill.total(bills: [Bill]) -> Bill {
+  claim result.is_sum_of(bills)
+
+  var total = Bill { billed: 0, invalid_views: 0, inflated_prices: 0, corrected: 0 }
+  for bill in bills {
+    total = Bill {
+      billed: total.billed + bill.billed,
+      invalid_views: total.invalid_views + bill.invalid_views,
+      inflated_prices: total.inflated_prices + bill.inflated_prices,
+      corrected: total.corrected + bill.corrected,
+    }
+  }
+
+  total
+}

@@ -1,0 +1,168 @@
+// Adds up charges by advertiser and day, and turns the totals into statements.
+pub module
+
+import time
+import ./auction { Amount }
+import ./billing { Bill, Budget, Spending }
+import ./charges { Charge }
+
+part proofs/ledger
+
+pub type Ledger {
+  accounts: Map<Text, Map<time.Date, Spending>> = Map(),
+  pub readonly charges: ProofOnly<List<Charge>> = proof_only([]),  // All that were recorded.
+}
+  claim every advertiser: Text, day: time.Date {
+    match @spending(advertiser, day) {
+      some(spending) => is_total(spending, charges_of(@charges, advertiser, day))
+      none => charges_of(@charges, advertiser, day).is_empty()
+    }
+  }
+
+// An advertiser's bill for each day on which it had a placement, and their total.
+pub data Statement { days: Map<time.Date, Bill>, total: Bill }
+
+pub data NoBudget { advertiser: Text, day: time.Date }
+
+NoBudget is Shown {
+  fn text(self) -> Text { "\"{@advertiser}\" has no budget for {@day}" }
+}
+
+pub spec fn charges_of(charges: [Charge], advertiser: Text, day: time.Date) -> [Charge] {
+  charges.filter(charge => charge.advertiser == advertiser and charge.day == day)
+}
+
+pub spec fn logged_cost(charges: [Charge]) -> Int {
+  charges.sum(charge => charge.placement.price.units)
+}
+
+pub spec fn corrected_cost(charges: [Charge]) -> Int {
+  charges.sum(charge => charge.corrected_price.units)
+}
+
+pub spec fn valid_cost(charges: [Charge]) -> Int {
+  charges.sum(charge => if charge.outcome == :invalid_view {
+    0
+  } else {
+    charge.placement.price.units
+  })
+}
+
+spec fn is_total(spending: Spending, charges: [Charge]) -> Bool {
+  spending.logged.units == logged_cost(charges)
+    and spending.valid.units == valid_cost(charges)
+    and spending.corrected.units == corrected_cost(charges)
+}
+
+spec fn Ledger.spending(self, advertiser: Text, day: time.Date) -> Spending? {
+  (try @accounts.get(advertiser)).get(day)
+}
+
+// Whether this is the bill for a day that had these charges and this budget.
+pub spec fn is_bill_for(bill: Bill, charges: [Charge], budget: Amount) -> Bool {
+  forgiven = max(logged_cost(charges) - budget.units, 0)
+
+  bill.billed.units == min(logged_cost(charges), budget.units)
+    and bill.corrected.units == min(corrected_cost(charges), budget.units)
+    and bill.invalid_views.units == max(logged_cost(charges) - valid_cost(charges) - forgiven, 0)
+}
+
+// Whether these are the statements for all of these charges.
+pub spec fn are_statements_for(
+  statements: Map<Text, Statement>,
+  charges: [Charge],
+  budgets: Map<Text, Budget>,
+) -> Bool {
+  (every advertiser, statement in statements {
+    statement.total.is_sum_of(statement.days.values()) and every day, bill in statement.days {
+      budgets.get(advertiser) is some(budget)
+        and budget.on(day) is some(cap)
+        and is_bill_for(bill, charges_of(charges, advertiser, day), cap)
+    }
+  })
+    and every charge in charges {
+      statements.get(charge.advertiser) is some(statement) and statement.days.has(charge.day)
+    }
+}
+
+// The caller sees to it that all the logged prices together fit in an Amount.
+pub fn Ledger.record(edit self, charge: Charge) {
+  claim @charges == old @charges + [charge]
+
+  spec earlier = charges_of(@charges, charge.advertiser, charge.day)
+  prove is_total(@spending(charge.advertiser, charge.day) else Spending {}, earlier)
+  proof costs_of_one_more(earlier, charge)
+
+  edit days = @accounts.get_or_insert(charge.advertiser, Map())
+  edit spending = days.get_or_insert(charge.day, Spending {})
+  logged = charge.placement.price
+  spending = Spending {
+    logged: spending.logged + logged,
+    valid: if charge.outcome == :invalid_view { spending.valid } else { spending.valid + logged },
+    corrected: spending.corrected + charge.corrected_price,
+  }
+
+  @charges = proof_only(@charges + [charge])
+
+  prove every advertiser: Text, day: time.Date {
+    charges_of(@charges, advertiser, day)
+      == charges_of(old @charges, advertiser, day)
+        + if advertiser == charge.advertiser and day == charge.day { [charge] } else { [] }
+  }
+
+  prove every advertiser: Text, day: time.Date {
+    (advertiser == charge.advertiser and day == charge.day)
+      or @spending(advertiser, day) == (old self).spending(advertiser, day)
+  }
+
+  prove charges_of(@charges, charge.advertiser, charge.day) == earlier + [charge]
+  prove @spending(charge.advertiser, charge.day) is some(total)
+    and is_total(total, charges_of(@charges, charge.advertiser, charge.day))
+}
+
+// Fails if a budget is missing. Taking that to mean "no cap" could refund what a cap had forgiven.
+pub fn Ledger.statements(self, budgets: Map<Text, Budget>) -> Map<Text, Statement> fails NoBudget {
+  claim if succeeds { are_statements_for(result, @charges, budgets) }
+
+  var statements = Map<Text, Statement>()
+  for advertiser, spending_by_day in @accounts {
+    invariant every name, statement in statements {
+      @accounts.get(name) is some(account) and is_statement_for(statement, name, account, budgets)
+    }
+
+    invariant every name, _ in @accounts { _rest.has(name) or statements.has(name) }
+
+    statements[advertiser] = statement_for(advertiser, spending_by_day, budgets)
+  }
+
+  prove every charge in @charges { @spending(charge.advertiser, charge.day) is not none } by {
+    prove charges_of(@charges, charge.advertiser, charge.day).has(charge)
+  }
+
+  statements
+}
+
+fn statement_for(
+  advertiser: Text,
+  spending_by_day: Map<time.Date, Spending>,
+  budgets: Map<Text, Budget>,
+) -> Statement {
+  claim if succeeds {
+    is_statement_for(result, advertiser, spending_by_day, budgets)
+  }
+
+  var days = Map<time.Date, Bill>()
+  for day, spending in spending_by_day {
+    invariant every date, _ in spending_by_day { _rest.has(date) or days.has(date) }
+    invariant every date, bill in days {
+      spending_by_day.get(date) is some(spent)
+        and budgets.get(advertiser)?.on(date) is some(cap)
+        and is_capped(bill, spent, cap)
+    }
+
+    budget = budgets.get(advertiser)?.on(day) else fail NoBudget { advertiser, day }
+    days[day] = Bill.capped(spending, budget)
+  }
+
+  Statement { days, total: Bill.total(days.values()) }
+}
