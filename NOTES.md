@@ -23,3 +23,6 @@ SPEC.md leaves these open. Each says what the program does today.
 - A bid that scored higher than a placement doesn't set its price, even if that bid wasn't shown.
 - Of two bids with the same score, the one in the earlier slot ranks higher, and one that wasn't shown ranks last.
 - A bid whose view was invalid is still a valid bid, and still sets other prices.
+- An auction that's in the log twice is refused, even if both copies are the same.
+- A ruling that matches nothing in the log is refused, and so is an invalid view of an ad that wasn't shown.
+- A day with a placement and no budget is refused, and isn't taken to be uncapped.

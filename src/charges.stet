@@ -34,6 +34,14 @@ pub type Charge {
     :invalid_view => @corrected_price == 0
   }
 
+// Whether there's the right charge for each ad that was shown, and none for any other.
+pub spec fn are_charges_for(charges: [Charge], auction: Auction, rulings: Rulings) -> Bool {
+  shown = auction.bids.filter(bid => bid.placement is not none)
+
+  charges.size == shown.size
+    and every at, charge in charges { is_charge_for(charge, shown[at], auction, rulings) }
+}
+
 // Whether this is the right charge for `bid`, which has to be one that was shown.
 pub spec fn is_charge_for(charge: Charge, bid: Bid, auction: Auction, rulings: Rulings) -> Bool {
   charge.auction == auction.id
@@ -63,10 +71,7 @@ pub spec fn has_fair_price(charge: Charge, bid: Bid, auction: Auction, rulings: 
 // Returns a charge for each placement, in the order of the bids. An ad that lost isn't moved into
 // the slot of an invalid one, since nobody saw it.
 pub fn charges_for(auction: Auction, rulings: Rulings) -> List<Charge> {
-  spec shown = auction.bids.filter(bid => bid.placement is not none)
-
-  claim result.size == shown.size
-  claim every at, charge in result { is_charge_for(charge, shown[at], auction, rulings) }
+  claim are_charges_for(result, auction, rulings)
 
   valid_bids = auction.bids.filter(bid => not rulings.is_invalid_bid(auction.id, bid))
   var charges = List<Charge>()

@@ -85,6 +85,12 @@ pub spec fn are_statements_for(
     }
 }
 
+pub fn Ledger.new() -> Ledger {
+  claim result.charges.is_empty()
+
+  Ledger {}
+}
+
 // The caller sees to it that all the logged prices together fit in an Amount.
 pub fn Ledger.record(edit self, charge: Charge) {
   claim @charges == old @charges + [charge]

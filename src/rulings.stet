@@ -2,7 +2,7 @@
 pub module
 
 import json { Json }
-import ./auction { Bid }
+import ./auction { Auction, Bid }
 
 // Names one bid, or the view that it won.
 pub data AdInAuction { auction: Text, ad: Text }
@@ -27,4 +27,24 @@ pub fn Rulings.is_invalid_view(self, auction: Text, bid: Bid) -> Bool {
   claim result == @invalid_views.has(AdInAuction { auction, ad: bid.ad })
 
   @invalid_views.has(AdInAuction { auction, ad: bid.ad })
+}
+
+pub type Ruling = bidder(Text) | bid(AdInAuction) | view(AdInAuction)
+
+// Returns one of the rulings, or none if there aren't any.
+pub fn Rulings.first(self) -> Ruling? {
+  for name in @fraudulent_bidders { return :bidder(name) }
+  for bid in @invalid_bids { return :bid(bid) }
+  for view in @invalid_views { return :view(view) }
+  none
+}
+
+// Removes the rulings that name a bidder, a bid or a view of this auction.
+pub fn Rulings.remove_matches(edit self, auction: Auction) {
+  for bid in auction.bids {
+    ad = AdInAuction { auction: auction.id, ad: bid.ad }
+    _ = @fraudulent_bidders.swap_remove(bid.advertiser)
+    _ = @invalid_bids.swap_remove(ad)
+    if bid.placement is not none { _ = @invalid_views.swap_remove(ad) }
+  }
 }

@@ -1,0 +1,94 @@
+// Reprices past auctions after bids or views are ruled invalid, and works out each advertiser's
+// credit. This is the library's entry point, and it uses no ports.
+//
+//     var correction = Correction.new(budgets, rulings)
+//     for auction in log { _ = correction.add(auction) }
+//     for advertiser, statement in correction.statements() { refund(advertiser, statement.total.credit()) }
+pub module
+
+import ./auction { Amount, Auction }
+import ./billing { Budget }
+import ./charges { Charge, are_charges_for, charges_for }
+import ./ledger { Ledger, Statement, are_statements_for }
+import ./rulings { Ruling, Rulings }
+
+// Takes a log one auction at a time, in any order. It keeps their ids and totals, but not their
+// bids.
+pub type Correction {
+  pub readonly budgets: Map<Text, Budget>,
+  pub readonly rulings: Rulings,
+  pub readonly ledger: Ledger,
+  pub readonly auction_ids: Set<Text> = Set(),
+  unmatched: Rulings,        // The rulings that no auction has matched yet.
+  logged_total: Amount = 0,  // No other total is larger, so if this one fits, they all do.
+}
+
+pub type BadLog = repeated_auction(Text) | total_too_large
+
+BadLog is Shown {
+  fn text(self) -> Text {
+    match self {
+      :repeated_auction(id) => "auction \"{id}\" is in the log twice"
+      :total_too_large => "the prices add up to more than 9,223,372,036,854.775807"
+    }
+  }
+}
+
+// `budgets` is keyed by advertiser.
+pub fn Correction.new(take budgets: Map<Text, Budget>, take rulings: Rulings) -> Correction {
+  claim identical(result.budgets, old budgets) and identical(result.rulings, old rulings)
+  claim result.ledger.charges.is_empty() and result.auction_ids.is_empty()
+
+  Correction { budgets, rulings, ledger: Ledger(), unmatched: rulings }
+}
+
+// Corrects an auction's placements, and returns their charges before budget caps.
+pub fn Correction.add(edit self, auction: Auction) -> List<Charge> fails BadLog {
+  claim identical(@budgets, old @budgets) and identical(@rulings, old @rulings)
+  claim if succeeds {
+    are_charges_for(result, auction, @rulings) and @ledger.charges == old @ledger.charges + result
+  }
+
+  // No auction is counted twice, and one that's refused changes nothing.
+  claim if (old @auction_ids).has(auction.id) { fails }
+  claim if succeeds {
+    @auction_ids.has(auction.id) and @auction_ids.has_all(old @auction_ids)
+  }
+
+  claim if fails { identical(self, old self) }
+
+  if @auction_ids.has(auction.id) { fail :repeated_auction(auction.id) }
+  charges = charges_for(auction, @rulings)
+  var logged_total = @logged_total
+  for charge in charges {
+    logged_total = logged_total.checked_add(charge.placement.price) else fail :total_too_large
+  }
+
+  @logged_total = logged_total
+  @auction_ids.add(auction.id)
+  @unmatched.remove_matches(auction)
+  for charge in charges { @ledger.record(charge) }
+  charges
+}
+
+// Returns a statement for each advertiser that had a placement. Call it once the whole log is in,
+// since a cap applies to all of a day's spending.
+pub fn Correction.statements(self) -> Map<Text, Statement> fails UnmatchedRuling | ledger.NoBudget {
+  claim if succeeds { are_statements_for(result, @ledger.charges, @budgets) }
+
+  // A misspelled name would otherwise cost honest advertisers their refunds, with no sign of it.
+  if @unmatched.first() is some(ruling) { fail UnmatchedRuling { ruling } }
+  @ledger.statements(@budgets)
+}
+
+pub data UnmatchedRuling { ruling: Ruling }
+
+UnmatchedRuling is Shown {
+  fn text(self) -> Text {
+    match @ruling {
+      :bidder(name) => "the fraudulent bidder \"{name}\" has no bid in the log"
+      :bid(bid) => "the log has no bid for ad \"{bid.ad}\" in auction \"{bid.auction}\""
+      :view(view) => "the log has no view of ad \"{view.ad}\" in auction \"{view.auction}\""
+    }
+  }
+}

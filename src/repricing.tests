@@ -1,0 +1,52 @@
+import ./samples { auction_of, lost, rulings_of, won }
+
+fn correction_for(rulings: Rulings) -> Correction {
+  Correction.new(Map.of_pairs([("ann", Budget { daily: 100 })]), rulings)
+}
+
+fn ann_beats_bot(id: Str) -> Auction { auction_of(id, [won("ann", 9, 1, 4), lost("bot", 4)]) }
+
+test "a log's auctions add up to one credit for each advertiser" {
+  var correction = correction_for(rulings_of(bidders: ["bot"], views: [("a2", "ann")]))
+  expect correction.add(ann_beats_bot("a1")).map(charge => charge.corrected_price) == [1]
+  expect correction.add(ann_beats_bot("a2")).map(charge => charge.corrected_price) == [0]
+
+  total = correction.statements()["ann"].total
+  expect (total.invalid_views, total.inflated_prices, total.credit()) == (4, 3, 7)
+}
+
+test "an auction that's sent twice is refunded once" {
+  var correction = correction_for(rulings_of(bidders: ["bot"]))
+  _ = correction.add(ann_beats_bot("a1"))
+  expect correction.add(ann_beats_bot("a1")) fails :repeated_auction("a1")
+  expect correction.statements()["ann"].total.credit() == 3
+}
+
+test "prices may add up to the largest amount, and no further" {
+  most: Amount = 9_223_372_036_854.775807
+  var correction = correction_for(rulings_of(views: [("a1", "ann")]))
+  _ = correction.add(auction_of("a1", [won("ann", most, 1, most)]))
+  expect correction.add(ann_beats_bot("a2")) fails :total_too_large
+  expect correction.statements()["ann"].total.credit() == 100
+}
+
+fn refusal(rulings: Rulings) -> Text {
+  var correction = correction_for(rulings)
+  _ = correction.add(ann_beats_bot("a1"))
+  _ = correction.statements() catch e { return "{e}" }
+  "accepted"
+}
+
+test "a ruling that matches nothing is refused" {
+  expect refusal(rulings_of(bidders: ["bot", "bott"]))
+    == `the fraudulent bidder "bott" has no bid in the log`
+  expect refusal(rulings_of(bids: [("a2", "bot")]))
+    == `the log has no bid for ad "bot" in auction "a2"`
+  expect refusal(rulings_of(views: [("a1", "bot")]))
+    == `the log has no view of ad "bot" in auction "a1"`
+}
+
+test "rulings may overlap" {
+  expect refusal(rulings_of(["ann", "bot"], [("a1", "ann"), ("a1", "bot")], [("a1", "ann")]))
+    == "accepted"
+}
