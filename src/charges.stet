@@ -73,7 +73,34 @@ pub spec fn has_fair_price(charge: Charge, bid: Bid, auction: Auction, rulings: 
 pub fn charges_for(auction: Auction, rulings: Rulings) -> List<Charge> {
   claim are_charges_for(result, auction, rulings)
 
+  // Nobody is charged for an ad that wasn't shown.
+  claim every charge in result {
+    any bid in auction.bids {
+      bid.advertiser == charge.advertiser and bid.placement == charge.placement
+    }
+  }
+
+  // A fraudulent bidder pays what it was charged.
+  claim every charge in result {
+    if rulings.fraudulent_bidders.has(charge.advertiser) {
+      charge.corrected_price == charge.placement.price
+    }
+  }
+
+  // An auction that no ruling touches keeps its prices.
+  claim if every bid in auction.bids {
+    not rulings.is_invalid_bid(auction.id, bid) and not rulings.is_invalid_view(auction.id, bid)
+  } {
+    every charge in result { charge.corrected_price == charge.placement.price }
+  }
+
   valid_bids = auction.bids.filter(bid => not rulings.is_invalid_bid(auction.id, bid))
+
+  // With nothing taken out, both of a placement's prices come from the same bids.
+  prove if every bid in auction.bids { not rulings.is_invalid_bid(auction.id, bid) } {
+    valid_bids == auction.bids
+  }
+
   var charges = List<Charge>()
   for bid in auction.bids {
     placement = bid.placement else continue

@@ -67,6 +67,22 @@ pub spec fn is_bill_for(bill: Bill, charges: [Charge], budget: Amount) -> Bool {
     and bill.invalid_views.units == max(logged_cost(charges) - valid_cost(charges) - forgiven, 0)
 }
 
+// What `is_bill_for` means for the credit.
+pub proof fn credit_is_never_too_large(bill: Bill, charges: [Charge], budget: Amount) {
+  require is_bill_for(bill, charges, budget)
+
+  spec credit = bill.invalid_views.units + bill.inflated_prices.units
+  spec forgiven = logged_cost(charges) - bill.billed.units
+
+  // What the cap forgave and what's refunded never together exceed the overcharge.
+  claim credit == 0 or credit + forgiven <= logged_cost(charges) - corrected_cost(charges)
+
+  // If no price changed, there's no credit.
+  claim if every charge in charges { charge.corrected_price == charge.placement.price } {
+    credit == 0
+  }
+}
+
 // Whether these are the statements for all of these charges.
 pub spec fn are_statements_for(
   statements: Map<Text, Statement>,
