@@ -26,3 +26,5 @@ SPEC.md leaves these open. Each says what the program does today.
 - An auction that's in the log twice is refused, even if both copies are the same.
 - A ruling that matches nothing in the log is refused, and so is an invalid view of an ad that wasn't shown.
 - A day with a placement and no budget is refused, and isn't taken to be uncapped.
+- The command skips blank lines in the log, and refuses a JSON field that it doesn't know.
+- A name that a spreadsheet would run as a formula is printed with a ' before it.
