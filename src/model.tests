@@ -81,7 +81,7 @@ fn World.inputs(self) -> (List<Auction>, Rulings) {
         ad: ad.ad,
         advertiser: entry.name.name,
         amount: Money.units(entry.amount),
-        quality: Weight(entry.quality),
+        quality: Weight.units(entry.quality),
         placement: if entry.ran() { placement } else { none },
       })
     }
