@@ -1,4 +1,4 @@
-// reprice [LOG] --budgets FILE --rulings FILE
+// reprice [LOG] --budgets FILE --rulings FILE [--by advertiser|day|placement]
 //
 // Drives the library from files. It prints nothing unless all of the input is accepted.
 import cli
@@ -13,12 +13,15 @@ import ./rulings { Rulings }
 
 // Reprices past auctions, and prints each advertiser's credit as CSV.
 data Options {
-  log: cli.File?,     // one auction on each line, as JSON (default: standard input)
-  budgets: cli.File,  // each advertiser's daily budget, as JSON
-  rulings: cli.File,  // the bidders, bids and views that are ruled invalid, as JSON
+  log: cli.File?,            // one auction on each line, as JSON (default: standard input)
+  budgets: cli.File,         // each advertiser's daily budget, as JSON
+  rulings: cli.File,         // the bidders, bids and views that are ruled invalid, as JSON
+  rows: Rows = :advertiser,  // what each row of the report is about
 }
 
-Options is cli.Cli { log as "LOG" }
+type Rows = advertiser | day | placement
+
+Options is cli.Cli { log as "LOG", rows as "--by" }
 
 // The input could be read, but something in it is wrong.
 data Refused { message: Text }
@@ -36,16 +39,25 @@ fn run(options: Options) -> Text {
   budgets = read_json<Map<Text, Budget>>("budgets", options.budgets)
   rulings = read_json<Rulings>("rulings", options.rulings)
   var correction = Correction.new(budgets, rulings), line_number = 0
+  var placements = report.ByPlacement()
   io.reader_or_stdin(options.log?.path()).each_line(line => {
     line_number += 1
     if line.trim().is_empty() { return }
-    _ = correction.add(json.decode_strict<Auction>(line)) catch e {
+    charges = correction.add(json.decode_strict<Auction>(line)) catch e {
       fail Refused { message: "log line {line_number}: {e}" }
+    }
+
+    if options.rows == :placement {
+      for charge in charges { placements.add(charge) }
     }
   })
 
   statements = correction.statements() catch e { fail Refused { message: "{e}" } }
-  report.by_advertiser(statements)
+  match options.rows {
+    :advertiser => report.by_advertiser(statements)
+    :day => report.by_day(statements)
+    :placement => placements.take_text()
+  }
 }
 
 fn main() -> u8 {

@@ -34,6 +34,37 @@ test "the demo's credits, from a file or from standard input" with scenarios {
   })
 }
 
+test "the demo's bills by day, in order however the log is sorted" with scenarios {
+  stdout = """
+    advertiser,day,billed,invalid_views,inflated_prices,credit,corrected
+    ann,2027-01-04,5.000000,1.000000,2.500000,3.500000,1.500000
+    bob,2027-01-04,0.500000,0.000000,0.000000,0.000000,0.500000
+    bob,2027-01-05,1.800000,0.000000,0.600000,0.600000,1.200000
+    scam,2027-01-05,1.200000,0.000000,0.000000,0.000000,1.200000
+
+    """
+  backward = demo_log.lines().reversed().join("\n")
+  with_tool(() => {
+    expect run_command("{files} --by day", input: backward) == CommandResult { stdout }
+  })
+}
+
+test "the demo's placements, before caps" with scenarios {
+  stdout = """
+    auction,day,slot,advertiser,ad,logged_price,corrected_price,outcome
+    a1,2027-01-04,1,ann,boots,4.000000,1.500000,repriced
+    a2,2027-01-04,1,ann,boots,1.500000,0.000000,invalid_view
+    a2,2027-01-04,2,bob,tea,0.500000,0.500000,unchanged
+    a3,2027-01-05,1,bob,tea,2.000000,1.200000,repriced
+    a3,2027-01-05,2,scam,pills,1.200000,1.200000,invalid_bid
+
+    """
+  with_tool(() => {
+    expect run_command("log {files} --by placement") == CommandResult { stdout }
+    expect run_command("{files} --by placement", input: demo_log + demo_log).stdout == ""
+  })
+}
+
 test "an empty log has no credits" with scenarios {
   with_tool(() => {
     write_file("rulings", `{}`)
