@@ -1,0 +1,48 @@
+#!/bin/sh
+# Corrects a log of 200,000 auctions and one auction of 5,000 placements, whose credits are known.
+set -eu
+
+# Ann wins every auction at 0.004, which a bot set. Bob's honest bid would have set 0.001.
+awk 'BEGIN {
+  for (i = 0; i < 200000; i++) {
+    printf "{\"id\":\"a%d\",\"day\":\"2027-01-%02d\",\"bids\":[", i, int(i / 10000) + 1
+    printf "{\"ad\":\"boots\",\"advertiser\":\"ann\",\"amount\":0.005,\"quality\":2,"
+    printf "\"placement\":{\"slot\":1,\"minimum_price\":0.0005,\"price\":0.004}},"
+    printf "{\"ad\":\"pills\",\"advertiser\":\"bot%d\",\"amount\":0.008,\"quality\":1},", i % 1000
+    printf "{\"ad\":\"tea\",\"advertiser\":\"bob\",\"amount\":0.002,\"quality\":1}]}\n"
+  }
+}' > log
+
+# Every bot is fraudulent, and every tenth view is invalid.
+awk 'BEGIN {
+  printf "{\"fraudulent_bidders\":["
+  for (i = 0; i < 1000; i++) printf "%s\"bot%d\"", (i ? "," : ""), i
+  printf "],\"invalid_views\":["
+  for (i = 0; i < 200000; i += 10) printf "%s{\"auction\":\"a%d\",\"ad\":\"boots\"}", (i ? "," : ""), i
+  print "]}"
+}' > rulings
+
+# On each of 20 days, Ann's views cost 40, the valid ones 36, and at their corrected prices 9.
+echo '{"ann":{"daily":37}}' > budgets
+"$PROGRAM" log --budgets budgets --rulings rulings > out
+grep -qx 'ann,740.000000,20.000000,540.000000,560.000000,180.000000' out
+
+"$PROGRAM" log --budgets budgets --rulings rulings --by placement > out
+test "$(grep -c ',repriced$' out)" = 180000
+test "$(grep -c ',invalid_view$' out)" = 20000
+
+# Ann and a bot take turns down the feed, each bidding 1 less than the last. Without the bot, each
+# of Ann's 2,500 placements costs the minimum, since her own bids set no price.
+awk 'BEGIN {
+  printf "{\"id\":\"a\",\"day\":\"2027-01-01\",\"bids\":["
+  for (i = 0; i < 5000; i++) {
+    printf "%s{\"ad\":\"x%d\",\"advertiser\":\"%s\",", (i ? "," : ""), i, (i % 2 ? "bot" : "ann")
+    printf "\"amount\":%d,\"quality\":1,", 5001 - i
+    printf "\"placement\":{\"slot\":%d,\"minimum_price\":1,\"price\":%d}}", i + 1, 5000 - i
+  }
+  print "]}"
+}' > log
+echo '{"fraudulent_bidders":["bot"]}' > rulings
+echo '{"ann":{"daily":10000000},"bot":{"daily":1}}' > budgets
+"$PROGRAM" log --budgets budgets --rulings rulings > out
+grep -qx 'ann,6252500.000000,0.000000,6250000.000000,6250000.000000,2500.000000' out
