@@ -5,11 +5,11 @@ import cli
 import io
 import json { Json }
 import system
-import ./auction { Auction }
-import ./billing { Budget }
+import ../auction { Auction }
+import ../billing { Budget }
 import ./report
-import ./repricing { Correction }
-import ./rulings { Rulings }
+import ../repricing { Correction }
+import ../rulings { Rulings }
 
 // Reprices past auctions, and prints each advertiser's credit as CSV.
 data Options {

@@ -1,8 +1,8 @@
 // Writes a correction's results as CSV.
 import csv
-import ./billing { Bill }
-import ./charges { Charge }
-import ./ledger { Statement }
+import ../billing { Bill }
+import ../charges { Charge }
+import ../ledger { Statement }
 
 const bill_columns: List<Text> = [
   "billed", "invalid_views", "inflated_prices", "credit", "corrected",
