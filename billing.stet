@@ -10,7 +10,11 @@ pub data Budget { daily: Amount? = none, by_day: Map<time.Date, Amount> = Map() 
 
 pub Budget is Json
 
-pub fn Budget.on(self, day: time.Date) -> Amount? { @by_day.get(day) else @daily }
+pub fn Budget.on(self, day: time.Date) -> Amount? {
+  claim if @by_day.has(day) { result == @by_day[day] } else { result == @daily }
+
+  @by_day.get(day) else @daily
+}
 
 // What an advertiser's placements cost on one day, before the cap.
 pub data Spending {
