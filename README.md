@@ -44,7 +44,7 @@ import ads/repricing/billing { Budget }
 import ads/repricing/rulings { Rulings }
 
 fn main() {
-  budgets = Map.of_pairs([("ann", Budget { daily: 5 })])
+  budgets: Map<Text, Budget> = Map.of_pairs([("ann", Budget { daily: 5 })])
   var correction = Correction.new(budgets, Rulings { fraudulent_bidders: Set.of(["scam"]) })
 
   placement = Placement { slot: 1, minimum_price: 0.5, price: 4 }

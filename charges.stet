@@ -56,8 +56,8 @@ pub spec fn is_charge_for(charge: Charge, bid: Bid, auction: Auction, rulings: R
       or has_fair_price(charge, bid, auction, rulings))
 }
 
-// If taking out the invalid bids lowers the rule's price, the placement costs no more than the new
-// one, and if it was repriced it costs just that.
+// If taking out the invalid bids lowers the rule's price, the placement costs the lower of the new
+// price and the logged one. Otherwise the logged price stands.
 pub spec fn has_fair_price(charge: Charge, bid: Bid, auction: Auction, rulings: Rulings) -> Bool {
   valid_bids = auction.bids.filter(other => not rulings.is_invalid_bid(auction.id, other))
   with_all = price_among(bid, charge.placement, auction.bids).units

@@ -3,7 +3,9 @@
 //
 //     var correction = Correction.new(budgets, rulings)
 //     for auction in log { _ = correction.add(auction) }
-//     for advertiser, statement in correction.statements() { refund(advertiser, statement.total.credit()) }
+//     for advertiser, statement in correction.statements() {
+//       refund(advertiser, statement.total.credit())
+//     }
 pub module
 
 import ./auction { Amount, Auction }
