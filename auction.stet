@@ -9,6 +9,8 @@ import time
 pub type Money = Decimal(6)
 pub type Amount = Money where it >= 0, "can't be negative"
 
+pub const largest_amount: Amount = 9_223_372_036_854.775807
+
 pub type Weight = Decimal(6)
 pub type Quality = Weight where it > 0, "must be above 0"
 

@@ -3,7 +3,7 @@ pub module
 
 import json { Json }
 import time
-import ./auction { Amount }
+import ./auction { Amount, largest_amount }
 
 // An advertiser's daily budget. A day in `by_day` has that budget in place of `daily`.
 pub data Budget { daily: Amount? = none, by_day: Map<time.Date, Amount> = Map() }
@@ -64,6 +64,14 @@ pub fn Bill.capped(spending: Spending, budget: Amount) -> Bill {
     invalid_views: billed - for_valid_views,
     inflated_prices: for_valid_views - corrected,
     corrected,
+  }
+}
+
+pub data TotalTooLarge {}
+
+TotalTooLarge is Shown {
+  fn text(self) -> Text {
+    "the prices add up to more than {largest_amount.text().with_commas()}"
   }
 }
 

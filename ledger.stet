@@ -2,16 +2,18 @@
 pub module
 
 import time
-import ./auction { Amount }
-import ./billing { Bill, Budget, Spending }
+import ./auction { Amount, largest_amount }
+import ./billing { Bill, Budget, Spending, TotalTooLarge }
 import ./charges { Charge }
 
 part proofs/ledger
 
 pub type Ledger {
   accounts: Map<Text, Map<time.Date, Spending>> = Map(),
+  logged_total: Amount = 0,  // No other total is larger, so if this one fits, they all do.
   pub readonly charges: ProofOnly<List<Charge>> = proof_only([]),  // All that were recorded.
 }
+  claim @logged_total.units == logged_cost(@charges)
   claim every advertiser: Text, day: time.Date {
     match @spending(advertiser, day) {
       some(spending) => is_total(spending, charges_of(@charges, advertiser, day))
@@ -107,9 +109,25 @@ pub fn Ledger.new() -> Ledger {
   Ledger {}
 }
 
-// The caller sees to it that all the logged prices together fit in an Amount.
-pub fn Ledger.record(edit self, charge: Charge) {
-  claim @charges == old @charges + [charge]
+pub fn Ledger.record_all(edit self, charges: [Charge]) fails TotalTooLarge {
+  claim fails == (logged_cost(old @charges) + logged_cost(charges) > largest_amount.units)
+  claim if succeeds { @charges == old @charges + charges } else { identical(self, old self) }
+
+  // An edit isn't undone by a failure, so this makes sure that they all fit first.
+  var total = @logged_total
+  for charge in charges {
+    total = total.checked_add(charge.placement.price) else fail TotalTooLarge {}
+  }
+
+  for charge in charges { @record(charge) }
+}
+
+pub fn Ledger.record(edit self, charge: Charge) fails TotalTooLarge {
+  claim fails == (logged_cost(old @charges) + charge.placement.price.units > largest_amount.units)
+  claim if succeeds { @charges == old @charges + [charge] } else { identical(self, old self) }
+
+  logged = charge.placement.price
+  logged_total = @logged_total.checked_add(logged) else fail TotalTooLarge {}
 
   spec earlier = charges_of(@charges, charge.advertiser, charge.day)
   prove is_total(@spending(charge.advertiser, charge.day) else Spending {}, earlier)
@@ -117,13 +135,13 @@ pub fn Ledger.record(edit self, charge: Charge) {
 
   edit days = @accounts.get_or_insert(charge.advertiser, Map())
   edit spending = days.get_or_insert(charge.day, Spending {})
-  logged = charge.placement.price
   spending = Spending {
     logged: spending.logged + logged,
     valid: if charge.outcome == :invalid_view { spending.valid } else { spending.valid + logged },
     corrected: spending.corrected + charge.corrected_price,
   }
 
+  @logged_total = logged_total
   @charges = proof_only(@charges + [charge])
 
   prove every advertiser: Text, day: time.Date {

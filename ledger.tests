@@ -34,3 +34,30 @@ test "a day with placements needs a budget" {
     ..,
   }
 }
+
+fn charge_of(price: Amount, advertiser: Str = "ann") -> Charge {
+  charges_for(
+    auction_of("a1", [won(advertiser, price, 1, price, minimum_price: 0)]),
+    rulings_of(),
+  )[0]
+}
+
+test "a charge that would overflow the totals is refused, and changes nothing" {
+  var ledger = Ledger()
+  ledger.record(charge_of(5_000_000_000_000))
+  expect ledger.record(charge_of(5_000_000_000_000)) fails TotalTooLarge {}
+
+  statements = ledger.statements(Map.of_pairs([("ann", Budget { daily: largest_amount })]))
+  expect statements["ann"].total.billed == 5_000_000_000_000
+}
+
+test "several charges are recorded together or not at all" {
+  var ledger = Ledger()
+  ledger.record(charge_of(largest_amount - 3))
+  expect ledger.record_all([charge_of(1, "bob"), charge_of(2.000001)]) fails TotalTooLarge {}
+
+  ledger.record_all([charge_of(1), charge_of(2)])
+  statements = ledger.statements(Map.of_pairs([("ann", Budget { daily: largest_amount })]))
+  expect statements.keys() == ["ann"]
+  expect statements["ann"].total.billed == largest_amount
+}

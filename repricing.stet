@@ -8,8 +8,8 @@
 //     }
 pub module
 
-import ./auction { Amount, Auction }
-import ./billing { Budget }
+import ./auction { Auction }
+import ./billing { Budget, TotalTooLarge }
 import ./charges { Charge, are_charges_for, charges_for }
 import ./ledger { Ledger, Statement, are_statements_for }
 import ./rulings { Ruling, Rulings }
@@ -21,8 +21,7 @@ pub type Correction {
   pub readonly rulings: Rulings,
   pub readonly ledger: Ledger,
   pub readonly auction_ids: Set<Text> = Set(),
-  unmatched: Rulings,        // The rulings that no auction has matched yet.
-  logged_total: Amount = 0,  // No other total is larger, so if this one fits, they all do.
+  unmatched: Rulings,  // The rulings that no auction has matched yet.
 }
 
 pub type BadLog = repeated_auction(Text) | total_too_large
@@ -31,7 +30,7 @@ BadLog is Shown {
   fn text(self) -> Text {
     match self {
       :repeated_auction(id) => "auction \"{id}\" is in the log twice"
-      :total_too_large => "the prices add up to more than 9,223,372,036,854.775807"
+      :total_too_large => "{TotalTooLarge {}}"
     }
   }
 }
@@ -61,15 +60,9 @@ pub fn Correction.add(edit self, auction: Auction) -> List<Charge> fails BadLog 
 
   if @auction_ids.has(auction.id) { fail :repeated_auction(auction.id) }
   charges = charges_for(auction, @rulings)
-  var logged_total = @logged_total
-  for charge in charges {
-    logged_total = logged_total.checked_add(charge.placement.price) else fail :total_too_large
-  }
-
-  @logged_total = logged_total
+  @ledger.record_all(charges) catch _ { fail :total_too_large }
   @auction_ids.add(auction.id)
   @unmatched.remove_matches(auction)
-  for charge in charges { @ledger.record(charge) }
   charges
 }
 

@@ -1,3 +1,4 @@
+import ./auction { largest_amount }
 import ./samples { auction_of, lost, rulings_of, won }
 
 fn correction_for(rulings: Rulings) -> Correction {
@@ -23,11 +24,11 @@ test "an auction that's sent twice is refunded once" {
 }
 
 test "prices may add up to the largest amount, and no further" {
-  most: Amount = 9_223_372_036_854.775807
   var correction = correction_for(rulings_of(views: [("a1", "ann")]))
-  _ = correction.add(auction_of("a1", [won("ann", most, 1, most)]))
+  _ = correction.add(auction_of("a1", [won("ann", largest_amount, 1, largest_amount)]))
   expect correction.add(ann_beats_bot("a2")) fails :total_too_large
   expect correction.statements()["ann"].total.credit() == 100
+  expect "{BadLog.total_too_large}" == "the prices add up to more than 9,223,372,036,854.775807"
 }
 
 fn refusal(rulings: Rulings) -> Text {
