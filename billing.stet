@@ -82,13 +82,14 @@ pub spec fn Bill.is_sum_of(self, bills: [Bill]) -> Bool {
     and @corrected.units == bills.sum(bill => bill.corrected.units)
 }
 
-pub fn Bill.total(bills: [Bill]) -> Bill {
-  claim result.is_sum_of(bills)
+pub fn Bill.total(bills: [Bill]) -> Bill fails TotalTooLarge {
+  claim fails == (bills.sum(bill => bill.billed.units) > largest_amount.units)
+  claim if succeeds { result.is_sum_of(bills) }
 
   var total = Bill { billed: 0, invalid_views: 0, inflated_prices: 0, corrected: 0 }
   for bill in bills {
     total = Bill {
-      billed: total.billed + bill.billed,
+      billed: total.billed.checked_add(bill.billed) else fail TotalTooLarge {},
       invalid_views: total.invalid_views + bill.invalid_views,
       inflated_prices: total.inflated_prices + bill.inflated_prices,
       corrected: total.corrected + bill.corrected,

@@ -23,3 +23,10 @@ test "a day's own budget replaces the daily one" {
   expect budget.on(january(5)) == 25
   expect Budget { ..budget, daily: none }.on(january(4)) is none
 }
+
+test "bills may add up to the largest amount, and no further" {
+  large = Bill.capped(Spending { logged: largest_amount - 1 }, largest_amount)
+  small = Bill.capped(Spending { logged: 1 }, 1)
+  expect Bill.total([large, small]).credit() == largest_amount
+  expect Bill.total([large, small, small]) fails TotalTooLarge {}
+}

@@ -130,6 +130,8 @@ pub fn charges_for(auction: Auction, rulings: Rulings) -> List<Charge> {
 // A logged price may differ from the rule's, through a discount or another way of rounding. That's
 // no reason for a credit, so it stands unless the invalid bids made a difference.
 fn fair_price(bid: Bid, placement: Placement, all_bids: [Bid], valid_bids: [Bid]) -> Amount {
+  require bid.placement == placement
+
   recomputed = price_among(bid, placement, valid_bids)
   was_pushed_up = recomputed < price_among(bid, placement, all_bids)
   if was_pushed_up { min(recomputed, placement.price) } else { placement.price }

@@ -14,6 +14,7 @@ pub type Ledger {
   pub readonly charges: ProofOnly<List<Charge>> = proof_only([]),  // All that were recorded.
 }
   claim @logged_total.units == logged_cost(@charges)
+  claim every _, days in @accounts { logged_over(days) <= @logged_total.units }
   claim every advertiser: Text, day: time.Date {
     match @spending(advertiser, day) {
       some(spending) => is_total(spending, charges_of(@charges, advertiser, day))
@@ -54,6 +55,10 @@ spec fn is_total(spending: Spending, charges: [Charge]) -> Bool {
   spending.logged.units == logged_cost(charges)
     and spending.valid.units == valid_cost(charges)
     and spending.corrected.units == corrected_cost(charges)
+}
+
+spec fn logged_over(days: Map<time.Date, Spending>) -> Int {
+  days.entry_list().sum(entry => entry.value.logged.units)
 }
 
 spec fn Ledger.spending(self, advertiser: Text, day: time.Date) -> Spending? {
@@ -187,12 +192,17 @@ fn statement_for(
   spending_by_day: Map<time.Date, Spending>,
   budgets: Map<Text, Budget>,
 ) -> Statement {
+  proved require logged_over(spending_by_day) <= largest_amount.units
+
   claim if succeeds {
     is_statement_for(result, advertiser, spending_by_day, budgets)
   }
 
   var days = Map<time.Date, Bill>()
   for day, spending in spending_by_day {
+    invariant days.values().sum(bill => bill.billed.units)
+        + _rest.entry_list().sum(entry => entry.value.logged.units)
+      <= logged_over(spending_by_day)
     invariant every date, _ in spending_by_day { _rest.has(date) or days.has(date) }
     invariant every date, bill in days {
       spending_by_day.get(date) is some(spent)
@@ -204,5 +214,6 @@ fn statement_for(
     days[day] = Bill.capped(spending, budget)
   }
 
-  Statement { days, total: Bill.total(days.values()) }
+  total = Bill.total(days.values()) catch _ { never }
+  Statement { days, total }
 }

@@ -8,6 +8,8 @@
 //     }
 pub module
 
+must not panic
+
 import ./auction { Auction }
 import ./billing { Budget, TotalTooLarge }
 import ./charges { Charge, are_charges_for, charges_for }
