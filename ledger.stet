@@ -14,11 +14,14 @@ pub type Ledger {
   pub readonly charges: ProofOnly<List<Charge>> = proof_only([]),  // All that were recorded.
 }
   claim @logged_total.units == logged_cost(@charges)
-  claim every _, days in @accounts { logged_over(days) <= @logged_total.units }
+  claim every _, days in @accounts {
+    not days.is_empty() and logged_over(days) <= @logged_total.units
+  }
   claim every advertiser: Text, day: time.Date {
+    recorded = charges_of(@charges, advertiser, day)
     match @spending(advertiser, day) {
-      some(spending) => is_total(spending, charges_of(@charges, advertiser, day))
-      none => charges_of(@charges, advertiser, day).is_empty()
+      some(spending) => not recorded.is_empty() and is_total(spending, recorded)
+      none => recorded.is_empty()
     }
   }
 
@@ -90,18 +93,21 @@ pub proof fn credit_is_never_too_large(bill: Bill, charges: [Charge], budget: Am
   }
 }
 
-// Whether these are the statements for all of these charges.
+// Whether these are the statements for all of these charges, with no advertiser or day besides.
 pub spec fn are_statements_for(
   statements: Map<Text, Statement>,
   charges: [Charge],
   budgets: Map<Text, Budget>,
 ) -> Bool {
   (every advertiser, statement in statements {
-    statement.total.is_sum_of(statement.days.values()) and every day, bill in statement.days {
-      budgets.get(advertiser) is some(budget)
-        and budget.on(day) is some(cap)
-        and is_bill_for(bill, charges_of(charges, advertiser, day), cap)
-    }
+    not statement.days.is_empty()
+      and statement.total.is_sum_of(statement.days.values())
+      and every day, bill in statement.days {
+        not charges_of(charges, advertiser, day).is_empty()
+          and budgets.get(advertiser) is some(budget)
+          and budget.on(day) is some(cap)
+          and is_bill_for(bill, charges_of(charges, advertiser, day), cap)
+      }
   })
     and every charge in charges {
       statements.get(charge.advertiser) is some(statement) and statement.days.has(charge.day)
