@@ -114,6 +114,10 @@ pub spec fn are_statements_for(
     }
 }
 
+pub spec fn has_budget(budgets: Map<Text, Budget>, advertiser: Text, day: time.Date) -> Bool {
+  budgets.get(advertiser) is some(budget) and budget.on(day) is not none
+}
+
 pub fn Ledger.new() -> Ledger {
   claim result.charges.is_empty()
 
@@ -175,6 +179,13 @@ pub fn Ledger.record(edit self, charge: Charge) fails TotalTooLarge {
 pub fn Ledger.statements(self, budgets: Map<Text, Budget>) -> Map<Text, Statement> fails NoBudget {
   claim if succeeds { are_statements_for(result, @charges, budgets) }
 
+  // It fails only for a budget that a charge needs, and names that one.
+  claim succeeds == every charge in @charges { has_budget(budgets, charge.advertiser, charge.day) }
+  claim if fails NoBudget { advertiser, day } {
+    not charges_of(@charges, advertiser, day).is_empty()
+      and not has_budget(budgets, advertiser, day)
+  }
+
   var statements = Map<Text, Statement>()
   for advertiser, spending_by_day in @accounts {
     invariant every name, statement in statements {
@@ -202,6 +213,12 @@ fn statement_for(
 
   claim if succeeds {
     is_statement_for(result, advertiser, spending_by_day, budgets)
+  }
+
+  claim if fails NoBudget(missing) {
+    missing.advertiser == advertiser
+      and spending_by_day.has(missing.day)
+      and not has_budget(budgets, advertiser, missing.day)
   }
 
   var days = Map<time.Date, Bill>()
