@@ -34,6 +34,16 @@ pub type Charge {
     :invalid_view => @corrected_price == 0
   }
 
+// Whether these are the charges for each auction of the log in turn, and no others.
+pub spec fn are_charges_for_log(charges: [Charge], log: [Auction], rulings: Rulings) -> Bool {
+  last = log.last() else return charges.is_empty()
+  start = charges.size - last.bids.filter(bid => bid.placement is not none).size
+
+  start >= 0
+    and are_charges_for(charges[start..], last, rulings)
+    and are_charges_for_log(charges[..start], log[..log.size - 1], rulings)
+}
+
 // Whether there's the right charge for each ad that was shown, and none for any other.
 pub spec fn are_charges_for(charges: [Charge], auction: Auction, rulings: Rulings) -> Bool {
   shown = auction.bids.filter(bid => bid.placement is not none)

@@ -10,10 +10,10 @@ pub module
 
 must not panic
 
-import ./auction { Auction }
+import ./auction { Auction, largest_amount }
 import ./billing { Budget, TotalTooLarge }
-import ./charges { Charge, are_charges_for, charges_for }
-import ./ledger { Ledger, Statement, are_statements_for }
+import ./charges { Charge, are_charges_for, are_charges_for_log, charges_for }
+import ./ledger { Ledger, Statement, are_statements_for, logged_cost }
 import ./rulings { Ruling, Rulings }
 
 // Takes a log one auction at a time, in any order. It keeps their ids and totals, but not their
@@ -24,6 +24,24 @@ pub type Correction {
   pub readonly ledger: Ledger,
   pub readonly auction_ids: Set<Text> = Set(),
   unmatched: Rulings,  // The rulings that no auction has matched yet.
+  pub readonly log: ProofOnly<List<Auction>> = proof_only([]),  // All that were accepted.
+}
+  // The ledger holds what the rulings make of the log, and nothing else.
+  claim are_charges_for_log(@ledger.charges, @log, @rulings)
+
+  claim logged_cost(@ledger.charges) == @log.sum(logged_prices)
+
+  // No auction is counted twice.
+  claim every at, auction in @log { not has_auction(@log[..at], auction.id) }
+  claim every id: Text { @auction_ids.has(id) == has_auction(@log, id) }
+
+pub spec fn has_auction(log: [Auction], id: Text) -> Bool {
+  any auction in log { auction.id == id }
+}
+
+// What an auction's placements were charged at the time.
+pub spec fn logged_prices(auction: Auction) -> Int {
+  auction.bids.sum(bid => if bid.placement is some(shown) { shown.price.units } else { 0 })
 }
 
 pub type BadLog = repeated_auction(Text) | total_too_large
@@ -40,7 +58,7 @@ BadLog is Shown {
 // `budgets` is keyed by advertiser.
 pub fn Correction.new(take budgets: Map<Text, Budget>, take rulings: Rulings) -> Correction {
   claim identical(result.budgets, old budgets) and identical(result.rulings, old rulings)
-  claim result.ledger.charges.is_empty() and result.auction_ids.is_empty()
+  claim result.ledger.charges.is_empty() and result.auction_ids.is_empty() and result.log.is_empty()
 
   Correction { budgets, rulings, ledger: Ledger(), unmatched: rulings }
 }
@@ -49,7 +67,20 @@ pub fn Correction.new(take budgets: Map<Text, Budget>, take rulings: Rulings) ->
 pub fn Correction.add(edit self, auction: Auction) -> List<Charge> fails BadLog {
   claim identical(@budgets, old @budgets) and identical(@rulings, old @rulings)
   claim if succeeds {
-    are_charges_for(result, auction, @rulings) and @ledger.charges == old @ledger.charges + result
+    are_charges_for(result, auction, @rulings)
+      and @ledger.charges == old @ledger.charges + result
+      and @log == old @log + [auction]
+  }
+
+  // An auction is refused only if it's a repeat, or its prices don't fit in the total.
+  spec is_repeat = has_auction(old @log, auction.id)
+  spec total = (old @log).sum(logged_prices) + logged_prices(auction)
+  claim if is_repeat {
+    fails :repeated_auction(id) and id == auction.id
+  } else if total > largest_amount.units {
+    fails :total_too_large
+  } else {
+    succeeds
   }
 
   // No auction is counted twice, and one that's refused changes nothing.
@@ -64,6 +95,7 @@ pub fn Correction.add(edit self, auction: Auction) -> List<Charge> fails BadLog 
   charges = charges_for(auction, @rulings)
   @ledger.record_all(charges) catch _ { fail :total_too_large }
   @auction_ids.add(auction.id)
+  @log = proof_only(@log + [auction])
   @unmatched.remove_matches(auction)
   charges
 }
