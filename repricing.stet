@@ -10,11 +10,14 @@ pub module
 
 must not panic
 
+import time
 import ./auction { Auction, largest_amount }
 import ./billing { Budget, TotalTooLarge }
 import ./charges { Charge, are_charges_for, are_charges_for_log, charges_for }
-import ./ledger { Ledger, Statement, are_statements_for, logged_cost }
+import ./ledger { Ledger, Statement, are_statements_for, charges_of, has_budget, logged_cost }
 import ./rulings { Ruling, Rulings }
+
+part proofs/repricing
 
 // Takes a log one auction at a time, in any order. It keeps their ids and totals, but not their
 // bids.
@@ -34,6 +37,23 @@ pub type Correction {
   // No auction is counted twice.
   claim every at, auction in @log { not has_auction(@log[..at], auction.id) }
   claim every id: Text { @auction_ids.has(id) == has_auction(@log, id) }
+
+  claim every ruling: Ruling {
+    @unmatched.has(ruling) == is_unmatched(ruling, @rulings, @log)
+  }
+
+// Whether this is one of the rulings, and names nothing that's in the log.
+pub spec fn is_unmatched(ruling: Ruling, rulings: Rulings, log: [Auction]) -> Bool {
+  rulings.has(ruling) and every auction in log { not ruling.matches(auction) }
+}
+
+// Whether the advertiser had an ad shown on that day.
+pub spec fn has_placement(log: [Auction], advertiser: Text, day: time.Date) -> Bool {
+  any auction in log {
+    auction.day == day
+      and any bid in auction.bids { bid.advertiser == advertiser and bid.placement is not none }
+  }
+}
 
 pub spec fn has_auction(log: [Auction], id: Text) -> Bool {
   any auction in log { auction.id == id }
@@ -104,6 +124,33 @@ pub fn Correction.add(edit self, auction: Auction) -> List<Charge> fails BadLog 
 // since a cap applies to all of a day's spending.
 pub fn Correction.statements(self) -> Map<Text, Statement> fails UnmatchedRuling | ledger.NoBudget {
   claim if succeeds { are_statements_for(result, @ledger.charges, @budgets) }
+
+  // It fails only for a ruling that matches nothing or a budget that's missing, and names one.
+  claim succeeds
+    == ((every ruling: Ruling { not is_unmatched(ruling, @rulings, @log) })
+      and every advertiser: Text, day: time.Date {
+        if has_placement(@log, advertiser, day) { has_budget(@budgets, advertiser, day) }
+      })
+
+  claim if fails UnmatchedRuling { ruling } { is_unmatched(ruling, @rulings, @log) }
+  claim if fails ledger.NoBudget { advertiser, day } {
+    has_placement(@log, advertiser, day) and not has_budget(@budgets, advertiser, day)
+  }
+
+  // There's a bill for each day on which an advertiser had an ad shown, and for no other.
+  claim if succeeds {
+    every advertiser: Text, day: time.Date {
+      (result.get(advertiser) is some(statement) and statement.days.has(day))
+        == has_placement(@log, advertiser, day)
+    }
+  }
+
+  prove every advertiser: Text, day: time.Date {
+    charges_of(@ledger.charges, advertiser, day).is_empty()
+      == not has_placement(@log, advertiser, day)
+  } by {
+    charges_follow_placements(@ledger.charges, @log, @rulings, advertiser, day)
+  }
 
   // A misspelled name would otherwise cost honest advertisers their refunds, with no sign of it.
   if @unmatched.first() is some(ruling) { fail UnmatchedRuling { ruling } }

@@ -31,8 +31,33 @@ pub fn Rulings.is_invalid_view(self, auction: Text, bid: Bid) -> Bool {
 
 pub type Ruling = bidder(Text) | bid(AdInAuction) | view(AdInAuction)
 
+pub spec fn Rulings.has(self, ruling: Ruling) -> Bool {
+  match ruling {
+    :bidder(name) => @fraudulent_bidders.has(name)
+    :bid(bid) => @invalid_bids.has(bid)
+    :view(view) => @invalid_views.has(view)
+  }
+}
+
+// Whether the auction has the bidder, the bid or the view that the ruling names.
+pub spec fn Ruling.matches(self, auction: Auction) -> Bool {
+  any bid in auction.bids {
+    match self {
+      :bidder(name) => bid.advertiser == name
+      :bid(named) => named.auction == auction.id and named.ad == bid.ad
+      :view(named) =>
+        named.auction == auction.id and named.ad == bid.ad and bid.placement is not none
+    }
+  }
+}
+
 // Returns one of the rulings, or none if there aren't any.
 pub fn Rulings.first(self) -> Ruling? {
+  claim match result {
+    some(ruling) => @has(ruling)
+    none => every ruling: Ruling { not @has(ruling) }
+  }
+
   for name in @fraudulent_bidders { return :bidder(name) }
   for bid in @invalid_bids { return :bid(bid) }
   for view in @invalid_views { return :view(view) }
@@ -41,6 +66,10 @@ pub fn Rulings.first(self) -> Ruling? {
 
 // Removes the rulings that name a bidder, a bid or a view of this auction.
 pub fn Rulings.remove_matches(edit self, auction: Auction) {
+  claim every ruling: Ruling {
+    @has(ruling) == ((old self).has(ruling) and not ruling.matches(auction))
+  }
+
   for bid in auction.bids {
     ad = AdInAuction { auction: auction.id, ad: bid.ad }
     _ = @fraudulent_bidders.swap_remove(bid.advertiser)
