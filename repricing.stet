@@ -15,6 +15,7 @@ import ./auction { Auction, largest_amount }
 import ./billing { Budget, TotalTooLarge }
 import ./charges { Charge, are_charges_for, are_charges_for_log, charges_for }
 import ./ledger { Ledger, Statement, are_statements_for, charges_of, has_budget, logged_cost }
+import ./log_facts { has_auction, has_placement, is_unmatched, logged_prices }
 import ./rulings { Ruling, Rulings }
 
 part proofs/repricing
@@ -41,28 +42,6 @@ pub type Correction {
   claim every ruling: Ruling {
     @unmatched.has(ruling) == is_unmatched(ruling, @rulings, @log)
   }
-
-// Whether this is one of the rulings, and names nothing that's in the log.
-pub spec fn is_unmatched(ruling: Ruling, rulings: Rulings, log: [Auction]) -> Bool {
-  rulings.has(ruling) and every auction in log { not ruling.matches(auction) }
-}
-
-// Whether the advertiser had an ad shown on that day.
-pub spec fn has_placement(log: [Auction], advertiser: Text, day: time.Date) -> Bool {
-  any auction in log {
-    auction.day == day
-      and any bid in auction.bids { bid.advertiser == advertiser and bid.placement is not none }
-  }
-}
-
-pub spec fn has_auction(log: [Auction], id: Text) -> Bool {
-  any auction in log { auction.id == id }
-}
-
-// What an auction's placements were charged at the time.
-pub spec fn logged_prices(auction: Auction) -> Int {
-  auction.bids.sum(bid => if bid.placement is some(shown) { shown.price.units } else { 0 })
-}
 
 pub type BadLog = repeated_auction(Text) | total_too_large
 
