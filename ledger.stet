@@ -91,6 +91,10 @@ pub proof fn credit_is_never_too_large(bill: Bill, charges: [Charge], budget: Am
   claim if every charge in charges { charge.corrected_price == charge.placement.price } {
     credit == 0
   }
+
+  // Each part of a credit comes from a charge of its kind.
+  claim bill.invalid_views == 0 or any charge in charges { charge.outcome == :invalid_view }
+  claim bill.inflated_prices == 0 or any charge in charges { charge.outcome == :repriced }
 }
 
 // Whether these are the statements for all of these charges, with no advertiser or day besides.

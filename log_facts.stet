@@ -3,7 +3,7 @@
 pub module
 
 import time
-import ./auction { Auction }
+import ./auction { Auction, Bid }
 import ./rulings { Ruling, Rulings }
 
 // Whether this is one of the rulings, and names nothing that's in the log.
@@ -26,4 +26,44 @@ pub spec fn has_auction(log: [Auction], id: Text) -> Bool {
 // What an auction's placements were charged at the time.
 pub spec fn logged_prices(auction: Auction) -> Int {
   auction.bids.sum(bid => if bid.placement is some(shown) { shown.price.units } else { 0 })
+}
+
+// Whether a view that one of the advertiser's valid bids won on that day is ruled invalid.
+pub spec fn had_invalid_view(
+  log: [Auction],
+  rulings: Rulings,
+  advertiser: Text,
+  day: time.Date,
+) -> Bool {
+  any auction in log {
+    auction.day == day and any bid in auction.bids {
+      is_valid_win(bid, advertiser, auction, rulings) and rulings.is_invalid_view(auction.id, bid)
+    }
+  }
+}
+
+// Whether the advertiser won a valid view on that day, in an auction where someone else's bid is
+// ruled invalid.
+pub spec fn met_invalid_bid(
+  log: [Auction],
+  rulings: Rulings,
+  advertiser: Text,
+  day: time.Date,
+) -> Bool {
+  any auction in log {
+    auction.day == day
+      and (any bid in auction.bids {
+        is_valid_win(bid, advertiser, auction, rulings)
+          and not rulings.is_invalid_view(auction.id, bid)
+      })
+      and any other in auction.bids {
+        other.advertiser != advertiser and rulings.is_invalid_bid(auction.id, other)
+      }
+  }
+}
+
+spec fn is_valid_win(bid: Bid, advertiser: Text, auction: Auction, rulings: Rulings) -> Bool {
+  bid.advertiser == advertiser
+    and bid.placement is not none
+    and not rulings.is_invalid_bid(auction.id, bid)
 }

@@ -13,9 +13,11 @@ must not panic
 import time
 import ./auction { Auction, largest_amount }
 import ./billing { Budget, TotalTooLarge }
-import ./charges { Charge, are_charges_for, are_charges_for_log, charges_for }
+import ./charges { Charge, are_charges_for, are_charges_for_log, charges_for, is_charge_for }
 import ./ledger { Ledger, Statement, are_statements_for, charges_of, has_budget, logged_cost }
-import ./log_facts { has_auction, has_placement, is_unmatched, logged_prices }
+import ./log_facts {
+  had_invalid_view, has_auction, has_placement, is_unmatched, logged_prices, met_invalid_bid,
+}
 import ./rulings { Ruling, Rulings }
 
 part proofs/repricing
@@ -124,6 +126,25 @@ pub fn Correction.statements(self) -> Map<Text, Statement> fails UnmatchedRuling
     }
   }
 
+  // Each part of a credit has a ruling of its kind behind it, on that day.
+  claim if succeeds {
+    every advertiser, statement in result {
+      every day, bill in statement.days {
+        (bill.invalid_views == 0 or had_invalid_view(@log, @rulings, advertiser, day))
+          and (bill.inflated_prices == 0 or met_invalid_bid(@log, @rulings, advertiser, day))
+      }
+    }
+  }
+
+  // A fraudulent bidder gets no credit.
+  claim if succeeds {
+    every advertiser, statement in result {
+      if @rulings.fraudulent_bidders.has(advertiser) {
+        statement.total.corrected == statement.total.billed
+      }
+    }
+  }
+
   prove every advertiser: Text, day: time.Date {
     charges_of(@ledger.charges, advertiser, day).is_empty()
       == not has_placement(@log, advertiser, day)
@@ -133,7 +154,9 @@ pub fn Correction.statements(self) -> Map<Text, Statement> fails UnmatchedRuling
 
   // A misspelled name would otherwise cost honest advertisers their refunds, with no sign of it.
   if @unmatched.first() is some(ruling) { fail UnmatchedRuling { ruling } }
-  @ledger.statements(@budgets)
+  statements = @ledger.statements(@budgets)
+  proof credits_have_causes(statements, @ledger.charges, @log, @rulings, @budgets)
+  statements
 }
 
 pub data UnmatchedRuling { ruling: Ruling }

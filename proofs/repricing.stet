@@ -27,3 +27,70 @@ proof fn charges_follow_placements(
   prove charges_of(charges[start..], advertiser, day).is_empty()
     == not (last.day == day and any bid in shown { bid.advertiser == advertiser })
 }
+
+proof fn credits_have_causes(
+  statements: Map<Text, Statement>,
+  charges: [Charge],
+  log: [Auction],
+  rulings: Rulings,
+  budgets: Map<Text, Budget>,
+) {
+  require are_charges_for_log(charges, log, rulings)
+  require are_statements_for(statements, charges, budgets)
+
+  claim every advertiser, statement in statements {
+    every day, bill in statement.days {
+      (bill.invalid_views == 0 or had_invalid_view(log, rulings, advertiser, day))
+        and (bill.inflated_prices == 0 or met_invalid_bid(log, rulings, advertiser, day))
+    }
+  } by {
+    outcomes_have_causes(charges, log, rulings)
+    if budgets.get(advertiser)?.on(day) is some(cap) {
+      ledger.credit_is_never_too_large(bill, charges_of(charges, advertiser, day), cap)
+    }
+  }
+}
+
+proof fn outcomes_have_causes(charges: [Charge], log: [Auction], rulings: Rulings) {
+  require are_charges_for_log(charges, log, rulings)
+
+  claim every charge in charges {
+    (charge.outcome != :invalid_view
+        or had_invalid_view(log, rulings, charge.advertiser, charge.day))
+      and (charge.outcome != :repriced
+        or met_invalid_bid(log, rulings, charge.advertiser, charge.day))
+  }
+
+  charges_have_bids(charges, log, rulings)
+  prove every auction in log {
+    every bid in auction.bids {
+      every charge in charges {
+        if is_charge_for(charge, bid, auction, rulings) and charge.outcome == :repriced {
+          any other in auction.bids {
+            other.advertiser != bid.advertiser and rulings.is_invalid_bid(auction.id, other)
+          }
+        }
+      }
+    }
+  }
+}
+
+proof fn charges_have_bids(charges: [Charge], log: [Auction], rulings: Rulings) {
+  require are_charges_for_log(charges, log, rulings)
+
+  claim every charge in charges {
+    any auction in log {
+      any bid in auction.bids { is_charge_for(charge, bid, auction, rulings) }
+    }
+  }
+
+  last = log.last() else return
+  shown = last.bids.filter(bid => bid.placement is not none)
+  start = charges.size - shown.size
+  charges_have_bids(charges[..start], log[..log.size - 1], rulings)
+  prove charges == charges[..start] + charges[start..]
+  prove log == log[..log.size - 1] + [last]
+  prove every at, charge in charges[start..] {
+    last.bids.has(shown[at]) and is_charge_for(charge, shown[at], last, rulings)
+  }
+}
