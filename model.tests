@@ -1,5 +1,6 @@
 // Compares the library with a slow, plain model on generated logs. Amounts are a few millionths and
 // there are few names, so that ties, rounding and caps all come up often.
+import random
 import ./auction { Auction, Bid, Money, Placement, Weight }
 import ./billing { Budget }
 import ./ledger { Statement }
@@ -10,9 +11,22 @@ import ./samples { auction_of, january }
 type Name = ann | bob | cy | di
 type Small = Int where 0 <= it <= 12
 type Few = Int where 1 <= it <= 3
+type Minimum = Int where 0 <= it <= 3
 type Ruled = nothing | still_nothing | bid | view | both
 
-data Entry { name: Name, amount: Small, quality: Few, minimum: Few, is_shown: Bool, ruled: Ruled }
+// How the logged price compares with the rule's.
+type Charged = by_rule | rounded_down | discount(Few) | surcharge(Few)
+
+data Entry {
+  name: Name,
+  amount: Small,
+  quality: Few,
+  minimum: Minimum,
+  is_shown: Bool,
+  page: Few,  // An earlier page has earlier slots, whatever the scores are.
+  charged: Charged,
+  ruled: Ruled,
+}
 
 data Round { day: Few, entries: List<Entry> }
 data World { rounds: List<Round>, fraudster: Name?, budgets: [Small; 4], second_day_budget: Small }
@@ -27,18 +41,51 @@ fn World.budget(self, name: Name, day: Int) -> Int {
   if day == 2 { @second_day_budget } else { @budgets[Int(name)] }
 }
 
-// Best first. Of two that tie, one that ran comes first.
+// Best first. Of two that tie, one that ran comes first, and then one on an earlier page.
 fn Round.ranked(self) -> List<Entry> {
-  @entries.sorted_by(entry => (-entry.amount * entry.quality, not entry.ran()))
+  @entries.sorted_by(entry => (-entry.amount * entry.quality, not entry.ran(), entry.page))
+}
+
+fn score_to_beat(entry: Entry, below: [Entry]) -> Int {
+  next = below.first_where(other => other.name != entry.name and other.amount >= entry.minimum)
+    else return 0
+  next.amount * next.quality
 }
 
 // Goes up from the minimum, a millionth at a time, until the next bid down is beaten.
 fn model_price(entry: Entry, below: [Entry]) -> Int {
-  next = below.first_where(other => other.name != entry.name and other.amount >= entry.minimum)
-    else return entry.minimum
   var price: Int = entry.minimum
-  while price * entry.quality < next.amount * next.quality { price += 1 }
+  while price * entry.quality < score_to_beat(entry, below) { price += 1 }
   price
+}
+
+// A log that's accepted has every price between its minimum and its bid.
+fn logged_price(entry: Entry, below: [Entry]) -> Int {
+  price = match entry.charged {
+    :by_rule => model_price(entry, below)
+    :rounded_down => score_to_beat(entry, below) / entry.quality
+    :discount(off) => model_price(entry, below) - off
+    :surcharge(extra) => model_price(entry, below) + extra
+  }
+
+  max(entry.minimum, min(price, entry.amount))
+}
+
+// What one view costs before the cap, with either kind of ruling applied or not.
+fn World.model_cost(
+  self,
+  entry: Entry,
+  below: [Entry],
+  drops_views: Bool,
+  drops_bids: Bool,
+) -> Int {
+  logged = logged_price(entry, below)
+  if @is_invalid_bid(entry) { return logged }
+  if drops_views and entry.ruled is :view { return 0 }
+
+  honest_price = model_price(entry, below.filter(other => not @is_invalid_bid(other)))
+  if not drops_bids or honest_price == model_price(entry, below) { return logged }
+  min(logged, honest_price)
 }
 
 // Charges each view in turn until the budget runs out.
@@ -48,11 +95,7 @@ fn World.model_bill(self, name: Name, day: Int, drops_views: Bool, drops_bids: B
     ranked = round.ranked()
     for at, entry in ranked {
       if entry.name != name or not entry.ran() { continue }
-      is_honest = not @is_invalid_bid(entry)
-      if is_honest and drops_views and entry.ruled is :view { continue }
-      below =
-        ranked[at + 1..].filter(other => not (is_honest and drops_bids and @is_invalid_bid(other)))
-      left -= min(left, model_price(entry, below))
+      left -= min(left, @model_cost(entry, ranked[at + 1..], drops_views, drops_bids))
     }
   }
 
@@ -72,9 +115,9 @@ fn World.inputs(self) -> (List<Auction>, Rulings) {
       if entry.ruled is :view | :both and entry.ran() { rulings.invalid_views.add(ad) }
 
       placement = Placement {
-        slot: at + 1,
+        slot: (entry.page - 1) * ranked.size + at + 1,
         minimum_price: Money.units(entry.minimum),
-        price: Money.units(model_price(entry, ranked[at + 1..])),
+        price: Money.units(logged_price(entry, ranked[at + 1..])),
       }
 
       bids.push(Bid {
@@ -106,7 +149,24 @@ fn World.correct(self, log: [Auction], rulings: Rulings) -> Map<Text, Statement>
   correction.statements()
 }
 
-test "every day's bill matches the model's" (world: World) {
+// A cap often hides a wrong price, so this compares the prices before it.
+fn expect_model_prices(world: World) {
+  (log, rulings) = world.inputs()
+  var correction = Correction.new(Map(), rulings)
+  for number, round in world.rounds {
+    ranked = round.ranked()
+    var expected = List<(Text, Int)>()
+    for at, entry in reverse ranked {
+      cost = world.model_cost(entry, ranked[at + 1..], drops_views: true, drops_bids: true)
+      if entry.ran() { expected.push(("ad{at}", cost)) }
+    }
+
+    charges = correction.add(log[number])
+    expect charges.map(charge => (charge.ad, charge.corrected_price.units)) == expected
+  }
+}
+
+fn expect_model_bills(world: World) {
   (log, rulings) = world.inputs()
   statements = world.correct(log, rulings)
   for name in Name.all {
@@ -126,6 +186,88 @@ test "every day's bill matches the model's" (world: World) {
       expect bill.inflated_prices.units == without_views - corrected
     }
   }
+}
+
+test "every placement's price matches the model's" (world: World) { expect_model_prices(world) }
+
+test "every day's bill matches the model's" (world: World) { expect_model_bills(world) }
+
+// Generated worlds lean toward empty lists and the ends of ranges, so an unusual price seldom meets
+// both a ruling and a cap in them. This draws each value evenly.
+fn busy_world(seed: Int) -> World {
+  var rng = random.new(seed), rounds = List<Round>()
+  for _ in 0..4 {
+    var entries = List<Entry>()
+    for _ in 0..5 {
+      step: Few = 1 + rng.below(3)
+      ways: [Charged; 4] = [:by_rule, :rounded_down, :discount(step), :surcharge(step)]
+      entries.push(Entry {
+        name: Name.all[rng.below(4)],
+        amount: rng.below(13),
+        quality: 1 + rng.below(3),
+        minimum: rng.below(4),
+        is_shown: rng.below(3) > 0,
+        page: 1 + rng.below(3),
+        charged: ways[rng.below(4)],
+        ruled: if rng.below(2) == 0 { :nothing } else { Ruled.all[rng.below(5)] },
+      })
+    }
+
+    rounds.push(Round { day: 1 + rng.below(3), entries })
+  }
+
+  World {
+    rounds,
+    fraudster: Name.all.get(rng.below(6)),
+    budgets: [rng.below(13), rng.below(13), rng.below(13), rng.below(13)],
+    second_day_budget: rng.below(13),
+  }
+}
+
+type Oddity = discounted | rounded_down | surcharged | out_of_order | no_minimum
+
+// What's unusual about the placements that a ruling repriced, on a day that reached its cap and
+// still earned a credit.
+fn World.oddities(self) -> Set<Oddity> {
+  var found = Set<Oddity>()
+  for round in @rounds {
+    ranked = round.ranked()
+    for at, entry in ranked {
+      below = ranked[at + 1..]
+      logged = logged_price(entry, below)
+      billed = @model_bill(entry.name, round.day, drops_views: false, drops_bids: false)
+      corrected = @model_bill(entry.name, round.day, drops_views: true, drops_bids: true)
+      if not entry.ran()
+          or @model_cost(entry, below, drops_views: false, drops_bids: true) == logged {
+        continue
+      }
+
+      if billed < @budget(entry.name, round.day) or corrected == billed { continue }
+
+      by_rule = model_price(entry, below)
+      if logged < by_rule {
+        found.add(if entry.charged is :rounded_down { :rounded_down } else { :discounted })
+      }
+
+      if logged > by_rule { found.add(:surcharged) }
+      if below.any(other => other.ran() and other.page < entry.page) { found.add(:out_of_order) }
+      if entry.minimum == 0 { found.add(:no_minimum) }
+    }
+  }
+
+  found
+}
+
+test "busy logs match the model, with each unusual price under both a ruling and a cap" {
+  var seen = List<Oddity>()
+  for seed in 0..2_000 {
+    world = busy_world(seed)
+    expect_model_prices(world)
+    expect_model_bills(world)
+    seen.extend(world.oddities().keys())
+  }
+
+  for oddity in Oddity.all { expect seen.count(one => one == oddity) >= 10 }
 }
 
 test "the order of the auctions and of their bids makes no difference" (world: World) {

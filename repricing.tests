@@ -1,4 +1,5 @@
-import ./auction { largest_amount }
+import ./auction { Amount, largest_amount }
+import ./billing { Bill }
 import ./samples { auction_of, lost, rulings_of, won }
 
 fn correction_for(rulings: Rulings) -> Correction {
@@ -14,6 +15,35 @@ test "a log's auctions add up to one credit for each advertiser" {
 
   total = correction.statements()["ann"].total
   expect (total.invalid_views, total.inflated_prices, total.credit()) == (4, 3, 7)
+}
+
+test "discounts, slots out of order and a minimum of 0 meet rulings and a cap" {
+  rulings = rulings_of(bidders: ["bot"], views: [("a4", "ann")])
+  budgets: Map<Text, Budget> =
+    Map.of_pairs([("ann", Budget { daily: 12 }), ("bob", Budget { daily: 12 })])
+  var correction = Correction.new(budgets, rulings)
+  log = [
+    // The rule's price was 7 and is now 2, and Ann was charged 5.
+    auction_of("a1", [won("ann", 9, 1, 5), lost("bot", 7), lost("cy", 2)]),
+    // Bob ran above Ann with a lower score, so he sets her price, and she doesn't set his.
+    auction_of("a2", [won("bob", 3, 1, 1), won("ann", 9, 2, 6), lost("bot", 6)]),
+    // The price was rounded down, and only the bot kept it above 0.
+    auction_of("a3", [won("ann", 9, 1, 3.333333, quality: 3, minimum_price: 0), lost("bot", 10)]),
+    auction_of("a4", [won("ann", 9, 1, 2), lost("cy", 4)]),
+  ]
+
+  var prices = List<Amount>()
+  for auction in log {
+    prices += correction.add(auction).map(charge => charge.corrected_price)
+  }
+
+  expect prices == [2, 1, 3, 0, 0]
+
+  // The cap forgave 4.333333, which is all of the invalid view's 2 and some of the inflation.
+  statements = correction.statements()
+  expect statements["ann"].total
+    is Bill { billed: 12, invalid_views: 0, inflated_prices: 7, corrected: 5 }
+  expect statements["bob"].total.credit() == 0
 }
 
 test "an auction that's sent twice is refunded once" {
