@@ -37,9 +37,22 @@ pub data Auction { id: Text, day: time.Date, bids: List<Bid> }
 
 pub Auction is Json
 
-fn has_distinct_ads(bids: [Bid]) -> Bool { Set.of(bids.map(bid => bid.ad)).size == bids.size }
+// A ruling names a bid by its ad alone, so two advertisers can't share one either.
+fn has_distinct_ads(bids: [Bid]) -> Bool {
+  claim result == every at, bid in bids {
+    every other in bids[..at] { other.ad != bid.ad }
+  }
+
+  Set.of(bids.map(bid => bid.ad)).size == bids.size
+}
 
 fn has_distinct_slots(bids: [Bid]) -> Bool {
+  claim result == every at, bid in bids {
+    every other in bids[..at] {
+      bid.placement is none or other.placement?.slot != bid.placement?.slot
+    }
+  }
+
   slots = bids.filter_map(bid => bid.placement?.slot)
   Set.of(slots).size == slots.size
 }
