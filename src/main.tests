@@ -99,6 +99,98 @@ test "a misspelled field or ruling is refused" with scenarios {
   })
 }
 
+test "a misspelled field in the log or the budgets is refused" with scenarios {
+  with_tool(() => {
+    // Skipping this one would turn a view that was charged into a bid that lost.
+    expect run_command(files, input: demo_log.replace("placement", "placment")) == refused(
+      `log line 1: "bids[0]": line 1: placment isn't allowed here. Did you mean placement?`
+    )
+
+    write_file("budgets", demo_budgets.replace("by_day", "by_days"))
+    expect run_command("log {files}")
+      == refused("budgets at bob.by_days: line 3: by_days isn't allowed here. Did you mean by_day?")
+  })
+}
+
+test "a ruling or a day's budget that's listed twice is refused" with scenarios {
+  ad = `{"auction":"a2","ad":"boots"}`
+  (file, contents, message) = each(
+    (
+      "rulings",
+      `{"fraudulent_bidders":["scam","scam"]}`,
+      "rulings at fraudulent_bidders[1]: appears twice",
+    ),
+    (
+      "rulings",
+      `{"invalid_bids":[` + "{ad},{ad}" + "]}",
+      "rulings at invalid_bids[1]: appears twice",
+    ),
+    (
+      "rulings",
+      `{"invalid_views":[` + "{ad},{ad}" + "]}",
+      "rulings at invalid_views[1]: appears twice",
+    ),
+    (
+      "budgets",
+      `{"ann":{"by_day":{"2027-01-04":5,"2027-01-04":50}}}`,
+      "budgets at ann.by_day.2027-01-04: appears twice",
+    ),
+  )
+  with_tool(() => {
+    write_file(file, contents)
+    expect run_command("log {files}") == refused(message)
+  })
+}
+
+test "every report is refused for an unmatched ruling or a missing budget" with scenarios {
+  command = "log {files} --by {each(Rows.all).name}"
+  with_tool(() => {
+    write_file("budgets", `{"ann":{"daily":5},"bob":{"daily":5},"scam":{}}`)
+    expect run_command(command) == refused(`"scam" has no budget for 2027-01-05`)
+
+    write_file("rulings", `{"fraudulent_bidders":["scan"]}`)
+    expect run_command(command) == refused(`the fraudulent bidder "scan" has no bid in the log`)
+  })
+}
+
+test "rulings that are cut off are refused" with scenarios {
+  with_tool(() => {
+    write_file("rulings", "[")
+    expect run_command("log {files}") == refused("rulings: must be JSON, but ends too soon")
+  })
+}
+
+test "a line of spaces is skipped, and still counts as a line" with scenarios {
+  with_tool(() => {
+    expect run_command(files, input: demo_log + "\n \t\n" + demo_log)
+      == refused(`log line 6: auction "a1" is in the log twice`)
+  })
+}
+
+test "every report prints amounts to the millionth" with scenarios {
+  input =
+    demo_log.replace(`"price":4`, `"price":3.999999`).replace(`"amount":3,`, `"amount":3.000001,`)
+  with_tool(() => {
+    expect run_command(files, input).stdout.lines()[1]
+      == "ann,5.000000,1.000001,2.499998,3.499999,1.500001"
+    expect run_command("{files} --by day", input).stdout.lines()[1]
+      == "ann,2027-01-04,5.000000,1.000001,2.499998,3.499999,1.500001"
+    expect run_command("{files} --by placement", input).stdout.lines()[1]
+      == "a1,2027-01-04,1,ann,boots,3.999999,1.500001,repriced"
+  })
+}
+
+test "a spreadsheet can't run a name in the other reports" with scenarios {
+  input = demo_log.replace("bob", "=bob").replace("tea", "@tea").replace("a3", "+a3")
+  with_tool(() => {
+    write_file("budgets", demo_budgets.replace("bob", "=bob"))
+    expect run_command("{files} --by day", input).stdout.lines()[1]
+      == `"'=bob","2027-01-04","0.500000","0.000000","0.000000","0.000000","0.500000"`
+    expect run_command("{files} --by placement", input).stdout.lines()[4]
+      == `"'+a3","2027-01-05","1","'=bob","'@tea","2.000000","1.200000","repriced"`
+  })
+}
+
 test "a spreadsheet can't run an advertiser's name" with scenarios {
   with_tool(() => {
     write_file("budgets", demo_budgets.replace("bob", "=1,2"))

@@ -31,3 +31,12 @@ test ! -s out
 
 expect_exit 2 missing
 grep -qF 'no such file or folder' err
+
+# A full disk mustn't pass for a complete report.
+if [ -w /dev/full ]; then
+  code=0
+  "$PROGRAM" --budgets "$demo/budgets.json" --rulings "$demo/rulings.json" "$demo/log.jsonl" \
+    > /dev/full 2> err || code=$?
+  test "$code" = 3
+  grep -qF 'the output is incomplete' err
+fi
