@@ -16,10 +16,6 @@ proof fn charges_follow_placements(
   shown = last.bids.filter(bid => bid.placement is not none)
   start = charges.size - shown.size
   charges_follow_placements(charges[..start], log[..log.size - 1], rulings, advertiser, day)
-  prove charges == charges[..start] + charges[start..]
-  prove log == log[..log.size - 1] + [last]
-  prove charges_of(charges, advertiser, day)
-    == charges_of(charges[..start], advertiser, day) + charges_of(charges[start..], advertiser, day)
   prove every at, bid in shown {
     charges[start..][at].advertiser == bid.advertiser and charges[start..][at].day == last.day
   }
@@ -89,8 +85,4 @@ proof fn charges_have_bids(charges: [Charge], log: [Auction], rulings: Rulings) 
   start = charges.size - shown.size
   charges_have_bids(charges[..start], log[..log.size - 1], rulings)
   prove charges == charges[..start] + charges[start..]
-  prove log == log[..log.size - 1] + [last]
-  prove every at, charge in charges[start..] {
-    last.bids.has(shown[at]) and is_charge_for(charge, shown[at], last, rulings)
-  }
 }
