@@ -46,7 +46,16 @@ pub spec fn are_charges_for_log(charges: [Charge], log: [Auction], rulings: Ruli
 
 // Whether there's the right charge for each ad that was shown, and none for any other.
 pub spec fn are_charges_for(charges: [Charge], auction: Auction, rulings: Rulings) -> Bool {
-  shown = auction.bids.filter(bid => bid.placement is not none)
+  are_charges_for_bids(charges, auction.bids, auction, rulings)
+}
+
+spec fn are_charges_for_bids(
+  charges: [Charge],
+  bids: [Bid],
+  auction: Auction,
+  rulings: Rulings,
+) -> Bool {
+  shown = bids.filter(bid => bid.placement is not none)
 
   charges.size == shown.size
     and every at, charge in charges { is_charge_for(charge, shown[at], auction, rulings) }
@@ -112,7 +121,10 @@ pub fn charges_for(auction: Auction, rulings: Rulings) -> List<Charge> {
   }
 
   var charges = List<Charge>()
-  for bid in auction.bids {
+  for at, bid in auction.bids {
+    // A project that adds this library doesn't get proofs/found, so it needs this spelled out.
+    invariant are_charges_for_bids(charges, auction.bids[..at], auction, rulings)
+
     placement = bid.placement else continue
     (outcome, corrected_price): (Outcome, Amount) = if rulings.is_invalid_bid(auction.id, bid) {
       (:invalid_bid, placement.price)
