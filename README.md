@@ -66,18 +66,42 @@ fn main() {
 
 `add` returns the auction's corrected charges, and each statement has a bill for each of its `days`.
 
-## What's proved
-Whenever the library gives an answer:
-- A correction never raises a price, a day's bill or an advertiser's total.
-- Each placement that ran has exactly one charge, and an ad that wasn't shown has none.
-- A valid placement never costs less than its minimum price before budget caps.
-- A recomputed price is the least that reaches the minimum and matches every valid rival's score. A valid bid's invalid view is free.
-- Each day's bill, before and after, is the sum of that day's charges, capped at its budget. Spending that the cap had forgiven is never refunded as well.
-- A credit's two parts add up to exactly what the bill fell by.
-- An auction that no ruling touches keeps its prices, and so does a fraudulent bidder. A day on which none of an advertiser's prices changed earns it no credit.
-- An auction's id is never accepted twice, and an auction that's refused changes nothing.
+A log's prices can add up to 9,223,372,036,854.775807, and `add` refuses an auction that would pass that. `Ledger.record`, `Ledger.record_all` and `Bill.total` fail with `TotalTooLarge` at the same limit.
 
-## What's only tested or checked at run time
-- Each value's range, and that a logged price is between its minimum and its bid, are checked as the value is read or built.
-- It's only tested that good input is accepted, that unmatched rulings are refused, that totals can't overflow, and that the order of the log doesn't matter. Whole corrections are compared with a plain model on generated logs.
-- The command is only tested: reading the files, passing them to the library and writing the CSV.
+## What's proved
+These hold for any auctions, budgets and rulings that a `Correction` is given.
+
+**Prices**
+- Each placement that ran has exactly one charge, and an ad that wasn't shown has none. The statements are made from just those charges.
+- A correction never raises a price, and a valid placement never costs less than its minimum price before budget caps.
+- A recomputed price is the least that reaches the minimum and matches every valid rival's score. If taking out the invalid bids lowered it, the placement costs the lower of that and its logged price. Otherwise the logged price stands.
+- A valid bid's invalid view is free. An invalid bid keeps its logged price, and so does every placement of an auction that no ruling touches.
+
+**Bills and credits**
+- An advertiser has a bill for each day on which it had an ad shown, and for no other. One that had none has no statement.
+- Each day's bill, before and after, is the sum of that day's charges, capped at its budget. A statement's total is the sum of its days. A correction raises neither.
+- Spending that the cap had forgiven is never refunded as well.
+- A credit's two parts add up to exactly what the bill fell by.
+- A credit for invalid views needs one of the advertiser's own views on that day to be ruled invalid. A credit for inflated prices needs someone else's invalid bid, in an auction where the advertiser won a valid view on that day.
+- A fraudulent bidder gets no credit.
+
+**Refusals**
+- `add` refuses an auction if its id was accepted before or its prices would pass the limit, and accepts every other. An auction that's refused changes nothing.
+- `statements` fails if a ruling matches nothing in the log or a placement's day has no budget, and names such a ruling or day. Otherwise it succeeds.
+- The library's calculations never overflow or panic, even if you call a `Ledger` or `Bill.total` directly.
+
+### Where the proofs stop
+- They begin with the values that the library is given, and end with the charges and statements that it returns. They can't tell whether the log is true or has whole days, and they don't cover time or memory.
+- A `Ledger` that you use directly adds up and caps whatever you record. Only a `Correction` refuses repeats and unmatched rulings.
+- Two claims, on looking up whether a bid or a view is ruled invalid, only repeat their code. The model tests those lookups separately.
+
+## What's checked at run time
+- Each value's range, that a logged price is between its minimum and its bid, and that an auction has no ad or slot twice, are checked as the value is read or built. The checks for ads and slots are proved to be exact. A reader refuses a bad value, but code of yours that builds one panics.
+- A direct call of `price_among` panics if the minimum price is above the bid.
+
+## What's only tested
+- That the order of the log, and of an auction's bids, doesn't matter.
+- The limit's exact value, and the wording of each refusal.
+- Reading JSON, and all of the command: reading the files, passing them to the library, writing the CSV and the exit codes.
+
+Prices and bills are also compared with a plain model on generated logs. Those have discounts, surcharges, prices that were rounded down, slots out of order and minimum prices of 0. One test makes sure that each of these meets both a ruling and a cap.
