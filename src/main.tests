@@ -208,6 +208,15 @@ test "a missing file or option exits with 2" with scenarios {
   })
 }
 
+test "an option that's given twice is refused, so that no file is ignored" with scenarios {
+  (option, value) = each(("--rulings", "empty"), ("--budgets", "empty"), ("--by", "placement"))
+  with_tool(() => {
+    write_file("empty", `{}`)
+    expect run_command("log {files} --by day {option} {value}")
+      == CommandResult { exit_code: 2, stderr: "reprice: {option} was given twice (see --help)\n" }
+  })
+}
+
 // Changes one byte of an auction, or cuts it off there.
 test "a damaged line is refused or corrected, with no panic or hang" (
   position: u16,
