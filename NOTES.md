@@ -28,4 +28,4 @@ SPEC.md leaves these open. Each says what the program does today.
 - A day with a placement and no budget is refused, and isn't taken to be uncapped.
 - The command skips blank lines in the log, and refuses a JSON field that it doesn't know.
 - A name that a spreadsheet would run as a formula is printed with a ' before it.
-- The command refuses a ruling or a budget that's listed twice.
+- The command refuses a ruling or a budget that's listed twice, and an option that's given twice.

@@ -29,7 +29,7 @@ Ann's two views cost 5.50, which her budget capped at 5. A losing bid by `scam` 
 Amounts are for one view, in one currency. Amounts and weights are exact, with up to six decimal places.
 
 - **Give it whole days.** It can't tell that auctions are missing, and without them it may refund what a cap had forgiven.
-- **A credit is measured from the original bill.** If more rulings arrive later, run it with all of them, and subtract what you've already paid.
+- **A credit is measured from the original bill.** If more rulings arrive later, run it with all of them in one file, and subtract what you've already paid.
 
 A million auctions of eight bids each (780 MB) take about 5 seconds and 100 MB. An auction's time grows with its bids times its placements.
 

@@ -61,7 +61,8 @@ fn run(options: Options) -> Text {
 }
 
 fn main() -> u8 {
-  options = cli.read<Options>("reprice") catch e { return cli.report(e) }
+  // A second --rulings would otherwise replace the first, and its credits would be lost.
+  options = cli.read<Options>("reprice", reject_repeats: true) catch e { return cli.report(e) }
   output = run(options) catch e {
     return match e {
       Refused(refused) => io.report(1, "reprice: {system.unquoted_line(refused.message)}")
