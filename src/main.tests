@@ -199,6 +199,16 @@ test "a spreadsheet can't run an advertiser's name" with scenarios {
   })
 }
 
+test "a bidder's name can't erase the row above it from a terminal" with scenarios {
+  name = `scam\u001b[1A\u001b[2K`  // Go up a line, and erase it.
+  with_tool(() => {
+    write_file("budgets", demo_budgets.replace("scam", name))
+    write_file("rulings", demo_rulings.replace("scam", name))
+    expect run_command(files, input: demo_log.replace("scam", name)).stdout.lines()[3]
+      == `scam\u{1b}[1A\u{1b}[2K,1.200000,0.000000,0.000000,0.000000,1.200000`
+  })
+}
+
 test "a missing file or option exits with 2" with scenarios {
   with_tool(() => {
     expect run_command("x {files}")
