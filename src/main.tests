@@ -1,4 +1,5 @@
 // These tests run the real main on a simulated machine that holds the demo's files.
+import csv
 import tasks
 import server/scenarios { CommandResult, run_command, start_command, write_file }
 
@@ -207,6 +208,74 @@ test "a bidder's name can't erase the row above it from a terminal" with scenari
     expect run_command(files, input: demo_log.replace("scam", name)).stdout.lines()[3]
       == `scam\u{1b}[1A\u{1b}[2K,1.200000,0.000000,0.000000,0.000000,1.200000`
   })
+}
+
+// Turns a report's cell back into the name, as a program that pays the credits would have to.
+fn read_name(cell: Str) -> Text {
+  parts = csv.unescape_formula(cell).split_text(`\u{`).map(part => "{part}")
+  var name = copy parts[0]
+  for part in parts[1..] {
+    (digits, some(rest)) = part.cut('}') else panic("an escape is closed")
+    code = digits.parse_digits(16) else panic("an escape is in hex")
+    name.push_char(Char.of(u32(code)) else panic("an escape is a character"))
+    name.add(rest)
+  }
+
+  name
+}
+
+// Runs each report on one placement, whose auction, advertiser and ad all have this name.
+fn expect_safe_and_exact(name: Str) {
+  quoted = json.quote(name)
+  input = `{"id":NAME,"day":"2027-01-04","bids":[{"ad":NAME,"advertiser":NAME,"amount":1,`
+    + `"quality":1,"placement":{"slot":1,"minimum_price":1,"price":1}}]}`
+  with_tool(() => {
+    write_file("budgets", `{NAME:{"daily":1}}`.replace("NAME", quoted))
+    write_file("rulings", `{}`)
+    for rows in Rows.all {
+      stdout = run_command("{files} --by {rows.name}", input.replace("NAME", quoted)).stdout
+      expect stdout.chars.filter(char => char.is_unsafe_to_print()) == ['\n', '\n']
+
+      cells = csv.rows(stdout, ',')[1]
+      columns: List<Int> = if rows == :placement { [0, 3, 4] } else { [0] }
+      for column in columns { expect read_name(cells[column]) == name }
+    }
+  })
+}
+
+// Pieces of a name that mean something to a terminal, a spreadsheet or the report's own escapes.
+table Trick     | text: Str {
+  terminal_code | "\u{1b}[2K"
+  line_break    | "\n"
+  right_to_left | "\u{202e}"
+  backslash     | `\`
+  escape_start  | `u{`
+  escape        | `\u{1b}`
+  formula       | "="
+  apostrophe    | "'"
+  quote         | `"`
+  comma         | ","
+}
+
+type Piece = trick(Trick) | other(Char)
+
+test "any name is safe to show in every report, and can be read back" (pieces: List<Piece>)
+    with scenarios {
+  var name = ""
+  for piece in pieces {
+    match piece {
+      :trick(trick) => name.add(trick.text)
+      :other(char) => name.push_char(char)
+    }
+  }
+
+  expect_safe_and_exact(name)
+}
+
+test "a name with each of the first 65,536 characters is safe and exact" with scenarios {
+  var name = ""
+  for code in 0..65_536 { name.push_char(Char.of(u32(code)) else continue) }
+  expect_safe_and_exact(name)
 }
 
 test "a missing file or option exits with 2" with scenarios {
