@@ -28,4 +28,5 @@ SPEC.md leaves these open. Each says what the program does today.
 - A day with a placement and no budget is refused, and isn't taken to be uncapped.
 - The command skips blank lines in the log, and refuses a JSON field that it doesn't know.
 - A name that a spreadsheet would run as a formula is printed with a ' before it.
+- A control character, a line break or a direction mark in a name is printed as an escape, such as `\u{1b}`. Where a name already has `\u{`, that backslash is printed as `\u{5c}`.
 - The command refuses a ruling or a budget that's listed twice, and an option that's given twice.

@@ -10,7 +10,7 @@ const bill_columns: List<Text> = [
 
 // One row for each advertiser, by name.
 pub fn by_advertiser(statements: Map<Text, Statement>) -> Text {
-  var table = new_table(["advertiser"] + bill_columns)
+  var table = Table(["advertiser"] + bill_columns)
   for advertiser in statements.keys().sorted() {
     table.write_row([advertiser] + bill_cells(statements[advertiser].total))
   }
@@ -20,7 +20,7 @@ pub fn by_advertiser(statements: Map<Text, Statement>) -> Text {
 
 // One row for each day on which an advertiser had a placement, by name and then by day.
 pub fn by_day(statements: Map<Text, Statement>) -> Text {
-  var table = new_table(["advertiser", "day"] + bill_columns)
+  var table = Table(["advertiser", "day"] + bill_columns)
   for advertiser in statements.keys().sorted() {
     days = statements[advertiser].days
     for day in days.keys().sorted() {
@@ -32,11 +32,11 @@ pub fn by_day(statements: Map<Text, Statement>) -> Text {
 }
 
 // One row for each placement, with its prices before budget caps.
-pub type ByPlacement { table: csv.Writer }
+pub type ByPlacement { table: Table }
 
 pub fn ByPlacement.new() -> ByPlacement {
   ByPlacement {
-    table: new_table([
+    table: Table([
       "auction", "day", "slot", "advertiser", "ad", "logged_price", "corrected_price", "outcome",
     ]),
   }
@@ -57,11 +57,38 @@ pub fn ByPlacement.add(edit self, charge: Charge) {
 
 pub fn ByPlacement.take_text(edit self) -> Text { @table.take_text() }
 
-// Fraudulent bidders choose their own names, so a spreadsheet mustn't run one as a formula.
-fn new_table(columns: [Text]) -> csv.Writer {
-  var table = csv.Writer.for_people(',', line_ending: :lf)
-  table.write_row(columns)
-  table
+// Fraudulent bidders choose their own names, so a spreadsheet mustn't run a cell as a formula, and
+// a terminal mustn't obey one.
+type Table { writer: csv.Writer }
+
+fn Table.new(columns: [Text]) -> Table {
+  var writer = csv.Writer.for_people(',', line_ending: :lf)
+  writer.write_row(columns)
+  Table { writer }
+}
+
+fn Table.write_row(edit self, take cells: List<Text>) {
+  for edit cell in cells { escape_controls(edit cell) }
+  @writer.write_row(cells)
+}
+
+fn Table.take_text(edit self) -> Text { @writer.take_text() }
+
+// Writes each character that's unsafe to print as an escape, such as \u{1b}. Text that already
+// looks like one has its backslash escaped, so that two names never print alike.
+fn escape_controls(edit cell: Text) {
+  if not cell.chars.any(char => char == '\\' or char.is_unsafe_to_print()) { return }
+
+  var escaped = ""
+  for char in cell.replace(`\u{`, `\u{5c}u{`).chars {
+    if char.is_unsafe_to_print() {
+      escaped.add("\\u\{{Int(char).hex(1)}}")
+    } else {
+      escaped.push_char(char)
+    }
+  }
+
+  cell = escaped
 }
 
 fn bill_cells(bill: Bill) -> List<Text> {
