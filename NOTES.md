@@ -3,7 +3,7 @@
 ## Open questions
 SPEC.md leaves these open. Each says what the program does today.
 
-1. **Does an invalid bid that won get anything back?** No. It keeps its logged price, even if its view is invalid too, because the refunds are for honest bidding. The other bids of that advertiser are corrected as usual, unless the advertiser itself is ruled fraudulent.
+1. **Does an invalid bid that won get anything back?** No. It keeps its logged price, even if its view is invalid too, because the refunds are for honest bidding. The other bids of that advertiser are corrected as usual, unless the advertiser itself is ruled fraudulent. So a view that was refunded as invalid is charged again if its bid is later ruled invalid. If one invalid bid shouldn't stop an advertiser being honest under rule 5, the alternative is that an invalid view is free to all but a fraudulent bidder.
 2. **Does "beat the next best bid" mean match it or pass it?** Match it, since the placement already holds its slot. The price is rounded up to a millionth.
 3. **What if a logged price isn't what the price rule gives?** It stands, unless the rulings lower the rule's price. Then the placement costs the lower of the logged price and the recomputed one.
 4. **Which part of a credit does a cap eat first?** The invalid views. They're removed first, at their logged prices, and the cap is applied. What the new prices save after that counts as inflated prices. The total is the same in either order.

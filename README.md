@@ -29,7 +29,7 @@ Ann's two views cost 5.50, which her budget capped at 5. A losing bid by `scam` 
 Amounts are for one view, in one currency. Amounts and weights are exact, with up to six decimal places.
 
 - **Give it whole days.** It can't tell that auctions are missing, and without them it may refund what a cap had forgiven.
-- **A credit is measured from the original bill.** If more rulings arrive later, run it with all of them in one file, and subtract what you've already paid.
+- **A credit is measured from the original bill.** If more rulings arrive later, run it with all of them in one file, and subtract what you've already paid. Subtract the whole credit, since money can move between its two parts. The difference can be negative if a new ruling is against the advertiser or one of its own bids.
 
 A million auctions of eight bids each (780 MB) take about 5 seconds and 100 MB. An auction's time grows with its bids times its placements.
 
@@ -101,6 +101,7 @@ These hold for any auctions, budgets and rulings that a `Correction` is given.
 
 ## What's only tested
 - That the order of the log, and of an auction's bids, doesn't matter.
+- That later rulings never lower a credit, unless they're against the advertiser or its own bids.
 - The limit's exact value, and the wording of each refusal.
 - Reading JSON, and all of the command: reading the files, passing them to the library, writing the CSV and the exit codes.
 

@@ -53,3 +53,10 @@ test "a price above the rule's earns no credit unless an invalid bid set it" {
   expect corrected(bids, rulings_of(bidders: ["di"])) == "ann 7.01 unchanged"
   expect corrected(bids, rulings_of(bidders: ["cy"])) == "ann 5 repriced"
 }
+
+test "a later ruling against a bid takes back its view's refund" {
+  views: List<(Text, Text)> = [("a1", "ann")]
+  expect corrected(feed(), rulings_of(views: views)) == "ann 0 invalid_view, bob 5 unchanged"
+  expect corrected(feed(), rulings_of(bids: views, views: views))
+    == "ann 7 invalid_bid, bob 5 unchanged"
+}

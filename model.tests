@@ -283,3 +283,40 @@ test "there's no credit without a ruling, and none for a fraudulent bidder" (wor
     if rulings.fraudulent_bidders.has(name) { expect statement.total.credit() == 0 }
   }
 }
+
+// The README has users subtract an earlier run's credit, so this is when the rest is never
+// negative.
+test "later rulings never lower a credit, unless they're against the advertiser's own bids" {
+  var raised = 0
+  for seed in 0..2_000 {
+    world = busy_world(seed)
+    (log, later) = world.inputs()
+    var rng = random.new(seed + 2_000), earlier = Rulings {}
+    for name in later.fraudulent_bidders {
+      if rng.below(2) == 0 { earlier.fraudulent_bidders.add(name) }
+    }
+
+    for bid in later.invalid_bids {
+      if rng.below(2) == 0 { earlier.invalid_bids.add(bid) }
+    }
+
+    for view in later.invalid_views {
+      if rng.below(2) == 0 { earlier.invalid_views.add(view) }
+    }
+
+    paid = world.correct(log, earlier)
+    for name, statement in world.correct(log, later) {
+      loses_a_bid = log.any(auction => auction.bids.any(bid => {
+        bid.advertiser == name
+          and later.is_invalid_bid(auction.id, bid) != earlier.is_invalid_bid(auction.id, bid)
+      }))
+
+      if loses_a_bid { continue }
+
+      expect statement.total.credit() >= paid[name].total.credit()
+      if statement.total.credit() > paid[name].total.credit() { raised += 1 }
+    }
+  }
+
+  expect raised >= 100
+}
