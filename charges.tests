@@ -60,3 +60,23 @@ test "a later ruling against a bid takes back its view's refund" {
   expect corrected(feed(), rulings_of(bids: views, views: views))
     == "ann 7 invalid_bid, bob 5 unchanged"
 }
+
+// The next three are the examples in the open questions of NOTES.md.
+test "a ruling that lowers the rule's price at all refunds a whole surcharge" {
+  rulings = rulings_of(bidders: ["bot"])
+  expect corrected([won("ann", 9, 1, 9), lost("bot", 2.01), lost("cy", 2)], rulings)
+    == "ann 2 repriced"
+  expect corrected([won("ann", 9, 1, 9), lost("bot", 2), lost("cy", 2)], rulings)
+    == "ann 9 unchanged"
+}
+
+test "a logged price that the advertiser's own bid set is recomputed without it" {
+  hats = Bid { ..won("ann", 8, 2, 7), ad: "hats" }
+  bids = [won("ann", 9, 1, 8), hats, lost("bot", 7), lost("cy", 2)]
+  expect corrected(bids, rulings_of(bidders: ["bot"])) == "ann 2 repriced, hats 2 repriced"
+}
+
+test "a fraudulent bid below a slot's minimum earns that slot no credit, even if it ran next" {
+  bids = [won("ann", 5, 1, 4.5), won("bot", 0.9, 2, 0.5, quality: 5, minimum_price: 0.5)]
+  expect corrected(bids, rulings_of(bidders: ["bot"])) == "ann 4.5 unchanged, bot 0.5 invalid_bid"
+}
