@@ -18,7 +18,7 @@ prints
 
 Ann's two views cost 5.50, which her budget capped at 5. A losing bid by `scam` had pushed one up by 2.50. The other was invalid and cost 1.50, but the cap had already forgiven 0.50, so she gets 1 back for it.
 
-`--by day` shows each day's bill, and `--by placement` each price before caps. The command exits with 1 if it refuses the input, with 2 for a wrong option or a file that it can't read, and with 3 if output was lost.
+`--by day` shows each day's bill, and `--by placement` each price before caps. The command exits with 1 if it refuses the input, with 2 for a wrong option or a file that it can't read, with 3 if output was lost, and with 141 if its reader closes the pipe.
 
 | Input | What it holds |
 |-|-|
@@ -31,7 +31,7 @@ Amounts are for one view, in one currency. Amounts and weights are exact, with u
 - **Give it whole days.** It can't tell that auctions are missing, and without them it may refund what a cap had forgiven.
 - **A credit is measured from the original bill.** If more rulings arrive later, run it with all of them in one file, and subtract what you've already paid. Subtract the whole credit, since money can move between its two parts. The difference can be negative if a new ruling is against the advertiser or one of its own bids.
 
-A million auctions of eight bids each (780 MB) take about 5 seconds and 100 MB. An auction's time grows with its bids times its placements.
+A million auctions of eight bids each (780 MB) take about 5 seconds and 100 MB. `--by placement` also holds its whole report in memory. An auction's time grows with its bids times its placements, so one with 40,000 of each takes about 7 seconds.
 
 ## The library
 In your own project, run `stet add PATH_TO_THIS_FOLDER ads/repricing`. This prints `ann gets 2.500000`:
@@ -74,7 +74,7 @@ These hold for any auctions, budgets and rulings that a `Correction` is given.
 **Prices**
 - Each placement that ran has exactly one charge, and an ad that wasn't shown has none. The statements are made from just those charges.
 - A correction never raises a price, and a valid placement never costs less than its minimum price before budget caps.
-- A recomputed price is the least that reaches the minimum and matches every valid rival's score. If taking out the invalid bids lowered it, the placement costs the lower of that and its logged price. Otherwise the logged price stands.
+- A recomputed price is the least that reaches the minimum and matches every valid rival's score. A rival is another advertiser's bid that reaches the placement's minimum and ranks below it. If taking out the invalid bids lowered it, the placement costs the lower of that and its logged price. Otherwise the logged price stands.
 - A valid bid's invalid view is free. An invalid bid keeps its logged price, and so does every placement of an auction that no ruling touches.
 
 **Bills and credits**
@@ -91,7 +91,8 @@ These hold for any auctions, budgets and rulings that a `Correction` is given.
 - The library's calculations never overflow or panic, even if you call a `Ledger` or `Bill.total` directly.
 
 ### Where the proofs stop
-- They begin with the values that the library is given, and end with the charges and statements that it returns. They can't tell whether the log is true or has whole days, and they don't cover time or memory.
+- They begin with the values that the library is given, and end with the charges and statements that it returns. They can't tell whether the log and the budgets are true or the log has whole days, and they don't cover time or memory.
+- They take it that the real auctions used this price rule. If a logged price is above the rule's, a credit can be more than the invalid bid added to it. The model below shares that reading (NOTES.md, questions 3 and 5).
 - A `Ledger` that you use directly adds up and caps whatever you record. Only a `Correction` refuses repeats and unmatched rulings.
 - Two claims, on looking up whether a bid or a view is ruled invalid, only repeat their code. The model tests those lookups separately.
 
@@ -103,6 +104,6 @@ These hold for any auctions, budgets and rulings that a `Correction` is given.
 - That the order of the log, and of an auction's bids, doesn't matter.
 - That later rulings never lower a credit, unless they're against the advertiser or its own bids.
 - The limit's exact value, and the wording of each refusal.
-- Reading JSON, and all of the command: reading the files, passing them to the library, writing the CSV and the exit codes.
+- Reading JSON, and all of the command: reading the files, passing them to the library, writing the CSV, escaping its names and the exit codes.
 
 Prices and bills are also compared with a plain model on generated logs. Those have discounts, surcharges, prices that were rounded down, slots out of order and minimum prices of 0. One test makes sure that each of these meets both a ruling and a cap.
