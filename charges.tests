@@ -48,10 +48,10 @@ test "a discounted price is never raised" {
   expect corrected(bids, rulings_of(bidders: ["cy"])) == "ann 3 unchanged"
 }
 
-test "a price above the rule's earns no credit unless an invalid bid set it" {
+test "a price above the rule's earns back only what an invalid bid added" {
   bids = [won("ann", 9, 1, 7.01), lost("cy", 7), lost("di", 5)]
   expect corrected(bids, rulings_of(bidders: ["di"])) == "ann 7.01 unchanged"
-  expect corrected(bids, rulings_of(bidders: ["cy"])) == "ann 5 repriced"
+  expect corrected(bids, rulings_of(bidders: ["cy"])) == "ann 5.01 repriced"
 }
 
 test "a later ruling against a bid takes back its view's refund" {
@@ -61,19 +61,32 @@ test "a later ruling against a bid takes back its view's refund" {
     == "ann 7 invalid_bid, bob 5 unchanged"
 }
 
-// The next three are the examples in the open questions of NOTES.md.
-test "a ruling that lowers the rule's price at all refunds a whole surcharge" {
+test "a fraudulent bid that added 0.01 earns 0.01, however large the surcharge is" {
+  ann = won("ann", 9, 1, 9, minimum_price: 0.5)
   rulings = rulings_of(bidders: ["bot"])
-  expect corrected([won("ann", 9, 1, 9), lost("bot", 2.01), lost("cy", 2)], rulings)
-    == "ann 2 repriced"
-  expect corrected([won("ann", 9, 1, 9), lost("bot", 2), lost("cy", 2)], rulings)
-    == "ann 9 unchanged"
+  expect corrected([ann, lost("bot", 2.01), lost("cy", 2)], rulings) == "ann 8.99 repriced"
+  expect corrected([ann, lost("bot", 2), lost("cy", 2)], rulings) == "ann 9 unchanged"
 }
 
-test "a logged price that the advertiser's own bid set is recomputed without it" {
-  hats = Bid { ..won("ann", 8, 2, 7), ad: "hats" }
-  bids = [won("ann", 9, 1, 8), hats, lost("bot", 7), lost("cy", 2)]
-  expect corrected(bids, rulings_of(bidders: ["bot"])) == "ann 2 repriced, hats 2 repriced"
+test "a surcharge is kept as an amount, and a price below the rule's has none to keep" {
+  (logged, expected): (Amount, Text) =
+    each((4.01, "ann 1.51 repriced"), (3, "ann 1.5 repriced"), (1, "ann 1 unchanged"))
+  ann = won("ann", 5, 1, logged, quality: 2, minimum_price: 0.5)
+  expect corrected([ann, lost("bot", 8), lost("bob", 3)], rulings_of(bidders: ["bot"])) == expected
+}
+
+test "a surcharge stays on top of the minimum price, and is free with an invalid view" {
+  bids = [won("ann", 5, 1, 4.25, minimum_price: 0.5), lost("bot", 4)]
+  expect corrected(bids, rulings_of(bidders: ["bot"])) == "ann 0.75 repriced"
+  expect corrected(bids, rulings_of(bidders: ["bot"], views: [("a1", "ann")]))
+    == "ann 0 invalid_view"
+}
+
+test "what the advertiser's own bid added to a logged price is kept as a surcharge" {
+  boots = Bid { ..won("ann", 9, 1, 8, minimum_price: 0.5), ad: "boots" }
+  hats = Bid { ..won("ann", 8, 2, 7, minimum_price: 0.5), ad: "hats" }
+  expect corrected([boots, hats, lost("bot", 7), lost("cy", 2)], rulings_of(bidders: ["bot"]))
+    == "boots 3 repriced, hats 2 repriced"
 }
 
 test "a fraudulent bid below a slot's minimum earns that slot no credit, even if it ran next" {
