@@ -87,6 +87,18 @@ pub spec fn has_fair_price(charge: Charge, bid: Bid, auction: Auction, rulings: 
     == if with_valid < with_all { min(with_valid, logged) } else { logged }
 }
 
+// How far taking out the invalid bids lowers the rule's price for this placement.
+pub spec fn added_by_invalid_bids(
+  bid: Bid,
+  placement: Placement,
+  auction: Auction,
+  rulings: Rulings,
+) -> Int {
+  valid_bids = auction.bids.filter(other => not rulings.is_invalid_bid(auction.id, other))
+
+  price_among(bid, placement, auction.bids).units - price_among(bid, placement, valid_bids).units
+}
+
 // Returns a charge for each placement, in the order of the bids. An ad that lost isn't moved into
 // the slot of an invalid one, since nobody saw it.
 pub fn charges_for(auction: Auction, rulings: Rulings) -> List<Charge> {
@@ -96,6 +108,17 @@ pub fn charges_for(auction: Auction, rulings: Rulings) -> List<Charge> {
   claim every charge in result {
     any bid in auction.bids {
       bid.advertiser == charge.advertiser and bid.placement == charge.placement
+    }
+  }
+
+  // Unless its view is invalid, a price never falls by more than the invalid bids had added to it.
+  claim every charge in result {
+    any bid in auction.bids {
+      bid.ad == charge.ad
+        and bid.placement == charge.placement
+        and (charge.outcome == :invalid_view
+          or charge.placement.price.units - charge.corrected_price.units
+            <= added_by_invalid_bids(bid, charge.placement, auction, rulings))
     }
   }
 

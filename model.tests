@@ -71,6 +71,10 @@ fn logged_price(entry: Entry, below: [Entry]) -> Int {
   max(entry.minimum, min(price, entry.amount))
 }
 
+fn model_surcharge(entry: Entry, below: [Entry]) -> Int {
+  max(logged_price(entry, below) - model_price(entry, below), 0)
+}
+
 // What one view costs before the cap, with either kind of ruling applied or not.
 fn World.model_cost(
   self,
@@ -83,9 +87,10 @@ fn World.model_cost(
   if @is_invalid_bid(entry) { return logged }
   if drops_views and entry.ruled is :view { return 0 }
 
+  if not drops_bids { return logged }
+
   honest_price = model_price(entry, below.filter(other => not @is_invalid_bid(other)))
-  if not drops_bids or honest_price == model_price(entry, below) { return logged }
-  min(logged, honest_price)
+  min(logged, honest_price + model_surcharge(entry, below))
 }
 
 // Charges each view in turn until the budget runs out.
