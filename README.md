@@ -4,6 +4,8 @@ A library, and a small command, that reprices past advertising auctions after a 
 
 Bids are ranked by their amount times their quality weight. A placement pays just enough to match the score of the next best valid bid, and at least its minimum price. NOTES.md has the details, and the choices that SPEC.md left open.
 
+A placement's **rule price** is what that rule gives among all of its auction's bids, valid or not. Its **surcharge** is how far its logged price is above that, as it may be through a fee, and is 0 if it's at or below it. No ruling caused a surcharge, so it's kept as an amount on top of the recomputed price, and is only refunded with an invalid view.
+
 ## The command
 
     stet build
@@ -74,7 +76,9 @@ These hold for any auctions, budgets and rulings that a `Correction` is given.
 **Prices**
 - Each placement that ran has exactly one charge, and an ad that wasn't shown has none. The statements are made from just those charges.
 - A correction never raises a price, and a valid placement never costs less than its minimum price before budget caps.
-- A recomputed price is the least that reaches the minimum and matches every valid rival's score. A rival is another advertiser's bid that reaches the placement's minimum and ranks below it. If taking out the invalid bids lowered it, the placement costs the lower of that and its logged price. Otherwise the logged price stands.
+- A recomputed price is the least that reaches the minimum and matches every valid rival's score. A rival is another advertiser's bid that reaches the placement's minimum and ranks below it.
+- A valid bid with a valid view costs its recomputed price plus its surcharge, and never more than its logged price.
+- Unless its view is invalid, a placement's price never falls by more than taking out the invalid bids lowered the rule's price.
 - A valid bid's invalid view is free. An invalid bid keeps its logged price, and so does every placement of an auction that no ruling touches.
 
 **Bills and credits**
@@ -92,7 +96,7 @@ These hold for any auctions, budgets and rulings that a `Correction` is given.
 
 ### Where the proofs stop
 - They begin with the values that the library is given, and end with the charges and statements that it returns. They can't tell whether the log and the budgets are true or the log has whole days, and they don't cover time or memory.
-- They take it that the real auctions used this price rule. If a logged price is above the rule's, a credit can be more than the invalid bid added to it. The model below shares that reading (NOTES.md, questions 3 and 5).
+- They take it that the real auctions used this price rule. The model below shares that reading (NOTES.md, question 5).
 - A `Ledger` that you use directly adds up and caps whatever you record. Only a `Correction` refuses repeats and unmatched rulings.
 - Two claims, on looking up whether a bid or a view is ruled invalid, only repeat their code. The model tests those lookups separately.
 

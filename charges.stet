@@ -75,16 +75,15 @@ pub spec fn is_charge_for(charge: Charge, bid: Bid, auction: Auction, rulings: R
       or has_fair_price(charge, bid, auction, rulings))
 }
 
-// If taking out the invalid bids lowers the rule's price, the placement costs the lower of the new
-// price and the logged one. Otherwise the logged price stands.
+// The placement costs the rule's price among the valid bids plus its surcharge, and never more than
+// its logged price.
 pub spec fn has_fair_price(charge: Charge, bid: Bid, auction: Auction, rulings: Rulings) -> Bool {
   valid_bids = auction.bids.filter(other => not rulings.is_invalid_bid(auction.id, other))
   with_all = price_among(bid, charge.placement, auction.bids).units
   with_valid = price_among(bid, charge.placement, valid_bids).units
   logged = charge.placement.price.units
 
-  charge.corrected_price.units
-    == if with_valid < with_all { min(with_valid, logged) } else { logged }
+  charge.corrected_price.units == min(with_valid + max(logged - with_all, 0), logged)
 }
 
 // How far taking out the invalid bids lowers the rule's price for this placement.
@@ -149,12 +148,14 @@ pub fn charges_for(auction: Auction, rulings: Rulings) -> List<Charge> {
     invariant are_charges_for_bids(charges, auction.bids[..at], auction, rulings)
 
     placement = bid.placement else continue
+    surcharge = surcharge_on(bid, placement, auction.bids)
     (outcome, corrected_price): (Outcome, Amount) = if rulings.is_invalid_bid(auction.id, bid) {
       (:invalid_bid, placement.price)
     } else if rulings.is_invalid_view(auction.id, bid) {
       (:invalid_view, 0)
     } else {
-      price = fair_price(bid, placement, auction.bids, valid_bids)
+      // No ruling caused the surcharge, so it isn't refunded.
+      price = min(price_among(bid, placement, valid_bids) + surcharge, placement.price)
       (if price < placement.price { :repriced } else { :unchanged }, price)
     }
 
@@ -172,12 +173,10 @@ pub fn charges_for(auction: Auction, rulings: Rulings) -> List<Charge> {
   charges
 }
 
-// A logged price may differ from the rule's, through a discount or another way of rounding. That's
-// no reason for a credit, so it stands unless the invalid bids made a difference.
-fn fair_price(bid: Bid, placement: Placement, all_bids: [Bid], valid_bids: [Bid]) -> Amount {
+// How far the logged price is above the rule's, as it may be through a fee or another way of
+// rounding. A discount counts as 0.
+fn surcharge_on(bid: Bid, placement: Placement, all_bids: [Bid]) -> Amount {
   require bid.placement == placement
 
-  recomputed = price_among(bid, placement, valid_bids)
-  was_pushed_up = recomputed < price_among(bid, placement, all_bids)
-  if was_pushed_up { min(recomputed, placement.price) } else { placement.price }
+  max(placement.price - price_among(bid, placement, all_bids), 0)
 }
