@@ -2,6 +2,8 @@
 import csv
 import tasks
 import server/scenarios { CommandResult, run_command, start_command, write_file }
+import ../auction { Amount, Bid, Quality, Slot }
+import ../samples { auction_of, lost, won }
 
 const demo_log: Str = embed "../demo/log.jsonl"
 const demo_budgets: Str = embed "../demo/budgets.json"
@@ -276,6 +278,147 @@ test "a name with each of the first 65,536 characters is safe and exact" with sc
   var name = ""
   for code in 0..65_536 { name.push_char(Char.of(u32(code)) else continue) }
   expect_safe_and_exact(name)
+}
+
+// An auction as a line of the log.
+fn line_of(id: Str, bids: [Bid]) -> Text { "{json.encode(auction_of(id, bids))}\n" }
+
+fn shown(advertiser: Str, amount: Amount, slot: Slot, price: Amount, quality: Quality = 1) -> Bid {
+  won(advertiser, amount, slot, price, quality, minimum_price: 0.5)
+}
+
+// Runs a scene in which bot is fraudulent, and both it and Ann have a budget of 100.
+fn with_fraud(scene: fn()) {
+  with_tool(() => {
+    write_file("budgets", `{"ann":{"daily":100},"bot":{"daily":100}}`)
+    write_file("rulings", `{"fraudulent_bidders":["bot"]}`)
+    scene()
+  })
+}
+
+fn warned(rows: Str, details: Str) -> CommandResult {
+  CommandResult {
+    stdout: "{header}{rows}\n",
+    stderr: "reprice: warning: surcharges on {details}\n",
+  }
+}
+
+test "a surcharge is warned of, whether or not the fraud added to the price" with scenarios {
+  ann = shown("ann", 9, 1, 9)
+  with_fraud(() => {
+    expect run_command(files, line_of("a1", [ann, lost("bot", 2.01), lost("cy", 2)])) == warned(
+      "ann,9.000000,0.000000,0.010000,0.010000,8.990000",
+      `1 of 1 placements, 6.990000 in all, first in auction "a1"`,
+    )
+    expect run_command(files, line_of("a1", [ann, lost("bot", 2), lost("cy", 2)])) == warned(
+      "ann,9.000000,0.000000,0.000000,0.000000,9.000000",
+      `1 of 1 placements, 7.000000 in all, first in auction "a1"`,
+    )
+  })
+}
+
+test "a cap applies after the surcharge, and doesn't change the warning" with scenarios {
+  log = line_of("a1", [shown("ann", 5, 1, 4.01, quality: 2), lost("bot", 8), lost("bob", 3)])
+  details = `1 of 1 placements, 0.010000 in all, first in auction "a1"`
+  with_fraud(() => {
+    expect run_command(files, log)
+      == warned("ann,4.010000,0.000000,2.500000,2.500000,1.510000", details)
+
+    write_file("budgets", `{"ann":{"daily":3}}`)
+    expect run_command(files, log)
+      == warned("ann,3.000000,0.000000,1.490000,1.490000,1.510000", details)
+  })
+}
+
+test "a price below the rule's gets no warning" with scenarios {
+  (price, row): (Amount, Text) = each(
+    (3, "ann,3.000000,0.000000,1.500000,1.500000,1.500000\n"),
+    (1, "ann,1.000000,0.000000,0.000000,0.000000,1.000000\n"),
+  )
+  log = line_of("a1", [shown("ann", 5, 1, price, quality: 2), lost("bot", 8), lost("bob", 3)])
+  with_fraud(() => {
+    expect run_command(files, log) == CommandResult { stdout: header + row }
+  })
+}
+
+test "a surcharge is warned of even if it's refunded with an invalid view" with scenarios {
+  log = line_of("a1", [shown("ann", 5, 1, 4.25), lost("bot", 4)])
+  details = `1 of 1 placements, 0.250000 in all, first in auction "a1"`
+  with_fraud(() => {
+    expect run_command(files, log)
+      == warned("ann,4.250000,0.000000,3.500000,3.500000,0.750000", details)
+
+    write_file(
+      "rulings",
+      `{"fraudulent_bidders":["bot"],"invalid_views":[{"auction":"a1","ad":"ann"}]}`,
+    )
+    expect run_command(files, log)
+      == warned("ann,4.250000,4.250000,0.000000,4.250000,0.000000", details)
+  })
+}
+
+test "a price that the advertiser's own bid set is warned of" with scenarios {
+  boots = Bid { ..shown("ann", 9, 1, 8), ad: "boots" }
+  hats = Bid { ..shown("ann", 8, 2, 7), ad: "hats" }
+  with_fraud(() => {
+    expect run_command(files, line_of("a1", [boots, hats, lost("bot", 7), lost("cy", 2)]))
+      == warned(
+        "ann,15.000000,0.000000,10.000000,10.000000,5.000000",
+        `1 of 2 placements, 1.000000 in all, first in auction "a1"`,
+      )
+  })
+}
+
+test "a price that a bid below the minimum set is warned of" with scenarios {
+  bids = [won("ann", 5, 1, 4.5, minimum_price: 1), shown("bot", 0.9, 2, 0.5, quality: 5)]
+  with_fraud(() => {
+    expect run_command(files, line_of("a1", bids)) == warned(
+      "ann,4.500000,0.000000,0.000000,0.000000,4.500000\n"
+        + "bot,0.500000,0.000000,0.000000,0.000000,0.500000",
+      `1 of 2 placements, 3.500000 in all, first in auction "a1"`,
+    )
+  })
+}
+
+test "every report has the warning, in the log's order, and a refusal has none" with scenarios {
+  rows = each(Rows.all)
+  log = line_of("m5", [shown("ann", 5, 1, 0.5)])
+    + line_of("z9", [shown("bot", 5, 1, 2)])
+    + line_of("a1", [shown("ann", 5, 1, 0.75)])
+  stdout = match rows {
+    :advertiser => """
+      advertiser,billed,invalid_views,inflated_prices,credit,corrected
+      ann,1.250000,0.000000,0.000000,0.000000,1.250000
+      bot,2.000000,0.000000,0.000000,0.000000,2.000000
+
+      """
+    :day => """
+      advertiser,day,billed,invalid_views,inflated_prices,credit,corrected
+      ann,2027-01-04,1.250000,0.000000,0.000000,0.000000,1.250000
+      bot,2027-01-04,2.000000,0.000000,0.000000,0.000000,2.000000
+
+      """
+    :placement => """
+      auction,day,slot,advertiser,ad,logged_price,corrected_price,outcome
+      m5,2027-01-04,1,ann,ann,0.500000,0.500000,unchanged
+      z9,2027-01-04,1,bot,bot,2.000000,2.000000,invalid_bid
+      a1,2027-01-04,1,ann,ann,0.750000,0.750000,unchanged
+
+      """
+  }
+
+  stderr =
+    `reprice: warning: surcharges on 2 of 3 placements, 1.750000 in all, first in auction "z9"`
+      + "\n"
+  command = "{files} --by {rows.name}"
+  with_fraud(() => {
+    expect run_command(command, log) == CommandResult { stdout, stderr }
+    expect run_command(command, log + log)
+      == refused(`log line 4: auction "m5" is in the log twice`)
+
+    write_file("budgets", `{"bot":{"daily":100}}`)
+    expect run_command(command, log) == refused(`"ann" has no budget for 2027-01-04`)
+  })
 }
 
 test "a missing file or option exits with 2" with scenarios {
