@@ -29,7 +29,13 @@ data Entry {
 }
 
 data Round { day: Few, entries: List<Entry> }
-data World { rounds: List<Round>, fraudster: Name?, budgets: [Small; 4], second_day_budget: Small }
+
+pub data World {
+  rounds: List<Round>,
+  fraudster: Name?,
+  budgets: [Small; 4],
+  second_day_budget: Small,
+}
 
 fn Entry.ran(self) -> Bool { @is_shown and @amount >= @minimum }
 
@@ -108,7 +114,7 @@ fn World.model_bill(self, name: Name, day: Int, drops_views: Bool, drops_bids: B
 }
 
 // Writes the world as a log, with each auction's bids worst first, and the rulings on it.
-fn World.inputs(self) -> (List<Auction>, Rulings) {
+pub fn World.inputs(self) -> (List<Auction>, Rulings) {
   var log = List<Auction>(), rulings = Rulings {}
   for number, round in @rounds {
     ranked = round.ranked()
@@ -140,7 +146,22 @@ fn World.inputs(self) -> (List<Auction>, Rulings) {
   (log, rulings)
 }
 
-fn World.correct(self, log: [Auction], rulings: Rulings) -> Map<Text, Statement> {
+// Each placement's auction and surcharge, in the order of the log that `inputs` writes.
+pub fn World.surcharges(self) -> List<(Text, Int)> {
+  var surcharges = List<(Text, Int)>()
+  for number, round in @rounds {
+    ranked = round.ranked()
+    for at, entry in reverse ranked {
+      if entry.ran() {
+        surcharges.push(("a{number}", model_surcharge(entry, ranked[at + 1..])))
+      }
+    }
+  }
+
+  surcharges
+}
+
+pub fn World.budgets_by_name(self) -> Map<Text, Budget> {
   var budgets = Map<Text, Budget>()
   for name in Name.all {
     budgets[name.name] = Budget {
@@ -149,7 +170,11 @@ fn World.correct(self, log: [Auction], rulings: Rulings) -> Map<Text, Statement>
     }
   }
 
-  var correction = Correction.new(budgets, rulings)
+  budgets
+}
+
+fn World.correct(self, log: [Auction], rulings: Rulings) -> Map<Text, Statement> {
+  var correction = Correction.new(@budgets_by_name(), rulings)
   for auction in log { _ = correction.add(auction) }
   correction.statements()
 }
@@ -199,7 +224,7 @@ test "every day's bill matches the model's" (world: World) { expect_model_bills(
 
 // Generated worlds lean toward empty lists and the ends of ranges, so an unusual price seldom meets
 // both a ruling and a cap in them. This draws each value evenly.
-fn busy_world(seed: Int) -> World {
+pub fn busy_world(seed: Int) -> World {
   var rng = random.new(seed), rounds = List<Round>()
   for _ in 0..4 {
     var entries = List<Entry>()

@@ -2,7 +2,8 @@
 import csv
 import tasks
 import server/scenarios { CommandResult, run_command, start_command, write_file }
-import ../auction { Amount, Bid, Quality, Slot }
+import ../auction { Amount, Bid, Money, Quality, Slot, largest_amount }
+import ../model { World, busy_world }
 import ../samples { auction_of, lost, won }
 
 const demo_log: Str = embed "../demo/log.jsonl"
@@ -418,6 +419,71 @@ test "every report has the warning, in the log's order, and a refusal has none" 
 
     write_file("budgets", `{"bot":{"daily":100}}`)
     expect run_command(command, log) == refused(`"ann" has no budget for 2027-01-04`)
+  })
+}
+
+// Runs each report on the world's log, forward and backward.
+fn expect_model_warning(world: World) {
+  (log, rulings) = world.inputs()
+  lines = log.map(auction => json.encode(auction))
+  all = world.surcharges()
+  above = all.filter(((_, units)) => units > 0)
+  total = Money.units(above.sum(((_, units)) => units))
+  write_file("budgets", json.encode(world.budgets_by_name()))
+  write_file("rulings", json.encode(rulings))
+  for (input, first) in [(lines, above.first()), (lines.reversed(), above.last())] {
+    stderr = match first {
+      none => ""
+      some((id, _)) => "reprice: warning: surcharges on {above.size} of {all.size} placements, "
+        + "{total.text()} in all, first in auction \"{id}\"\n"
+    }
+
+    for rows in Rows.all {
+      ran = run_command("{files} --by {rows.name}", input.join("\n"))
+      expect (ran.exit_code, ran.stderr) == (0, stderr)
+    }
+  }
+}
+
+test "any log gets the model's warning, or none if it has no surcharge" (world: World)
+    with scenarios {
+  with_tool(() => expect_model_warning(world))
+}
+
+test "busy logs get the model's warning" with scenarios {
+  with_tool(() => for seed in 0..50 { expect_model_warning(busy_world(seed)) })
+}
+
+test "the warning is one line, and shows an id just as a refusal does" with scenarios {
+  id = each(Trick.all).text.repeat(each(1, 2_000))
+  log = line_of(id, [shown("ann", 5, 1, 2), lost("bot", 0)])
+  with_fraud(() => {
+    quoted_id = run_command(files, log + log).stderr
+      .trim_prefix("reprice: log line 2: auction ")
+      .trim_suffix(" is in the log twice\n")
+    expect not quoted_id.chars.any(char => char.is_unsafe_to_print())
+    expect run_command(files, log).stderr
+      == "reprice: warning: surcharges on 1 of 1 placements, 1.500000 in all, "
+        + "first in auction {quoted_id}\n"
+  })
+}
+
+test "surcharges may add up to the largest amount" with scenarios {
+  most: Amount = largest_amount - 1
+  log = line_of("a1", [won("ann", most, 1, most, minimum_price: 0)])
+    + line_of("a2", [won("bot", 1, 1, 1, minimum_price: 0)])
+  with_fraud(() => {
+    expect run_command(files, log).stderr.contains(" 9223372036854.775807 in all,")
+  })
+}
+
+test "a reader that takes only part of the report still gets the warning" with scenarios {
+  with_fraud(() => {
+    write_file("log", line_of("a1", [shown("bot", 5, 1, 2)]))
+    process = start_command("log {files}")
+    process.close_output()
+    expect process.wait_for_exit(1m) == 141
+    expect process.stderr().starts_with("reprice: warning: surcharges on 1 of 1 placements")
   })
 }
 

@@ -24,6 +24,13 @@ ann,5.000000,1.000000,2.500000,3.500000,1.500000
 bob,2.300000,0.000000,0.600000,0.600000,1.700000
 scam,1.200000,0.000000,0.000000,0.000000,1.200000
 END
+test ! -s err
+
+sed 's/"price":4/"price":4.25/' "$demo/log.jsonl" > surcharged
+expect_exit 0 surcharged
+diff - err <<END
+reprice: warning: surcharges on 1 of 5 placements, 0.250000 in all, first in auction "a1"
+END
 
 cat "$demo/log.jsonl" "$demo/log.jsonl" | expect_exit 1
 grep -qF 'log line 4: auction "a1" is in the log twice' err
@@ -39,4 +46,11 @@ if [ -w /dev/full ]; then
     > /dev/full 2> err || code=$?
   test "$code" = 3
   grep -qF 'the output is incomplete' err
+
+  # If the warning is lost, there's no report to pay from.
+  code=0
+  "$PROGRAM" --budgets "$demo/budgets.json" --rulings "$demo/rulings.json" surcharged \
+    > out 2> /dev/full || code=$?
+  test "$code" = 3
+  test ! -s out
 fi
