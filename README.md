@@ -66,7 +66,7 @@ fn main() {
 }
 ```
 
-`add` returns the auction's corrected charges, and each statement has a bill for each of its `days`.
+`add` returns the auction's corrected charges, and each statement has a bill for each of its `days`. Each charge gives its `surcharge`, whatever its outcome, so look at those before you pay.
 
 A log's prices can add up to 9,223,372,036,854.775807, and `add` refuses an auction that would pass that. `Ledger.record`, `Ledger.record_all` and `Bill.total` fail with `TotalTooLarge` at the same limit.
 
@@ -77,6 +77,7 @@ These hold for any auctions, budgets and rulings that a `Correction` is given.
 - Each placement that ran has exactly one charge, and an ad that wasn't shown has none. The statements are made from just those charges.
 - A correction never raises a price, and a valid placement never costs less than its minimum price before budget caps.
 - A recomputed price is the least that reaches the minimum and matches every valid rival's score. A rival is another advertiser's bid that reaches the placement's minimum and ranks below it.
+- Each charge's surcharge is how far its logged price is above its rule price, or else 0, whatever its outcome.
 - A valid bid with a valid view costs its recomputed price plus its surcharge, and never more than its logged price.
 - Unless its view is invalid, a placement's price never falls by more than taking out the invalid bids lowered the rule's price.
 - A valid bid's invalid view is free. An invalid bid keeps its logged price, and so does every placement of an auction that no ruling touches.

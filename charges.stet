@@ -19,6 +19,7 @@ pub type Charge {
   pub readonly ad: Text,
   pub readonly advertiser: Text,
   pub readonly placement: Placement,
+  pub readonly surcharge: Amount,  // How far the logged price is above the rule's, among all bids.
   pub readonly corrected_price: Amount,
   pub readonly outcome: Outcome,
 }
@@ -68,6 +69,10 @@ pub spec fn is_charge_for(charge: Charge, bid: Bid, auction: Auction, rulings: R
     and charge.ad == bid.ad
     and charge.advertiser == bid.advertiser
     and bid.placement == charge.placement
+    and charge.surcharge.units == max(
+      charge.placement.price.units - price_among(bid, charge.placement, auction.bids).units,
+      0,
+    )
     and (charge.outcome == :invalid_bid) == rulings.is_invalid_bid(auction.id, bid)
     and (charge.outcome == :invalid_view)
       == (rulings.is_invalid_view(auction.id, bid) and not rulings.is_invalid_bid(auction.id, bid))
@@ -79,11 +84,10 @@ pub spec fn is_charge_for(charge: Charge, bid: Bid, auction: Auction, rulings: R
 // its logged price.
 pub spec fn has_fair_price(charge: Charge, bid: Bid, auction: Auction, rulings: Rulings) -> Bool {
   valid_bids = auction.bids.filter(other => not rulings.is_invalid_bid(auction.id, other))
-  with_all = price_among(bid, charge.placement, auction.bids).units
   with_valid = price_among(bid, charge.placement, valid_bids).units
   logged = charge.placement.price.units
 
-  charge.corrected_price.units == min(with_valid + max(logged - with_all, 0), logged)
+  charge.corrected_price.units == min(with_valid + charge.surcharge.units, logged)
 }
 
 // How far taking out the invalid bids lowers the rule's price for this placement.
@@ -165,6 +169,7 @@ pub fn charges_for(auction: Auction, rulings: Rulings) -> List<Charge> {
       ad: bid.ad,
       advertiser: bid.advertiser,
       placement,
+      surcharge,
       corrected_price,
       outcome,
     })

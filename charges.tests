@@ -93,3 +93,17 @@ test "a fraudulent bid below a slot's minimum earns that slot no credit, even if
   bids = [won("ann", 5, 1, 4.5), won("bot", 0.9, 2, 0.5, quality: 5, minimum_price: 0.5)]
   expect corrected(bids, rulings_of(bidders: ["bot"])) == "ann 4.5 unchanged, bot 0.5 invalid_bid"
 }
+
+test "each charge gives its surcharge, whatever its outcome" {
+  ann: List<(Text, Text)> = [("a1", "ann")]
+  (rulings, outcome): (Rulings, Outcome) = each(
+    (rulings_of(), :unchanged),
+    (rulings_of(bidders: ["bot"]), :repriced),
+    (rulings_of(bidders: ["bot"], views: ann), :invalid_view),
+    (rulings_of(bidders: ["bot"], bids: ann), :invalid_bid),
+  )
+  (logged, surcharge): (Amount, Amount) = each((4.25, 0.25), (4, 0), (3, 0))
+  bids = [won("ann", 5, 1, logged, minimum_price: 0.5), lost("bot", 4)]
+  charge = charges_for(auction_of("a1", bids), rulings)[0]
+  expect (charge.outcome, charge.surcharge) == (outcome, surcharge)
+}

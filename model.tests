@@ -185,14 +185,17 @@ fn expect_model_prices(world: World) {
   var correction = Correction.new(Map(), rulings)
   for number, round in world.rounds {
     ranked = round.ranked()
-    var expected = List<(Text, Int)>()
+    var expected = List<(Text, Int, Int)>()
     for at, entry in reverse ranked {
       cost = world.model_cost(entry, ranked[at + 1..], drops_views: true, drops_bids: true)
-      if entry.ran() { expected.push(("ad{at}", cost)) }
+      if entry.ran() {
+        expected.push(("ad{at}", cost, model_surcharge(entry, ranked[at + 1..])))
+      }
     }
 
     charges = correction.add(log[number])
-    expect charges.map(charge => (charge.ad, charge.corrected_price.units)) == expected
+    expect charges.map(charge => (charge.ad, charge.corrected_price.units, charge.surcharge.units))
+      == expected
   }
 }
 
