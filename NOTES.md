@@ -7,7 +7,7 @@ SPEC.md leaves these open. Each says what the program does today.
 2. **Does "beat the next best bid" mean match it or pass it?** Match it, since the placement already holds its slot. The price is rounded up to a millionth.
 3. **What if a logged price isn't what the price rule gives?** Settled by rules 5 and 8.
 4. **Which part of a credit does a cap eat first?** The invalid views. They're removed first, at their logged prices, and the cap is applied. What the new prices save after that counts as inflated prices. The total is the same in either order.
-5. **Which bids can be "the next best bid"?** SPEC.md names no exceptions, and the program makes three. It skips the advertiser's own bids, a bid below the placement's minimum price, and a bid that scored higher, even one that wasn't shown. If the real auction counted those, credits are wrong, with no warning. The alternative is to count whichever of them it did.
+5. **Which bids can be "the next best bid"?** SPEC.md names no exceptions, and the program makes three. It skips the advertiser's own bids, a bid below the placement's minimum price, and a bid that scored higher, even one that wasn't shown. If the real auction counted those, credits can be wrong. The alternative is to count whichever of them it did.
    - Ann bids 9 and 8, a fraudster 7 and Cy 2, and her two slots were charged 8 and 7. They come down to 3 and 2, so she gets 10. If her own bid sets the first price, she should get 5.
    - A fraudster bids 0.90 at a quality of 5, and runs in slot 2. Ann was charged 4.50 for slot 1, whose minimum is 1. She gets nothing. If that bid set her price, she should get 3.50.
 6. **Should the input say what was really billed?** It doesn't, so the original bill is worked out from the log and the budgets. A log that's cut off between two lines, or a budget that's too high, can then refund what a cap had forgiven. Five views that fall from 4 to 1 under a cap of 5 earn nothing, but a log with only two of them earns 3. The alternative is to take each day's real totals, before and after the cap, and refuse input that doesn't match them.
@@ -23,6 +23,7 @@ README.md defines a placement's rule price and its surcharge.
 6. A credit's two parts, invalid views and inflated prices, add up to exactly what the bill fell by.
 7. Nobody gets a credit that no ruling caused, and a fraudulent bidder gets none.
 8. Unless its view is invalid, a placement's price never falls by more than taking out the invalid bids lowered the rule's price.
+9. If any placement was charged more than its rule price, the command never prints a report without the warning.
 
 ## Other rules
 - Of two bids with the same score, the one in the earlier slot ranks higher, and one that wasn't shown ranks last.

@@ -22,6 +22,12 @@ Ann's two views cost 5.50, which her budget capped at 5. A losing bid by `scam` 
 
 `--by day` shows each day's bill, and `--by placement` each price before caps. The command exits with 1 if it refuses the input, with 2 for a wrong option or a file that it can't read, with 3 if output was lost, and with 141 if its reader closes the pipe.
 
+If any placement has a surcharge, whether or not a ruling touches it, the command writes one line to standard error before the report, and still exits with 0:
+
+    reprice: warning: surcharges on 1 of 2 placements, 1.000000 in all, first in auction "a1"
+
+"First" is in the log's order. Input that's refused gets no warning. If the warning can't be written, the command prints no report and exits with 3.
+
 | Input | What it holds |
 |-|-|
 | [The log](demo/log.jsonl), or standard input | An auction on each line, in any order, with its `id`, billing `day` and `bids`. A bid has an `ad`, an `advertiser`, an `amount` and a `quality`. If its ad was shown, it has a `placement` too, with a `slot`, a `minimum_price` and the `price` that was charged before any cap. |

@@ -5,11 +5,13 @@ import cli
 import io
 import json { Json }
 import system
+import unix { Stderr }
 import ../auction { Auction }
 import ../billing { Budget }
 import ./report
 import ../repricing { Correction }
 import ../rulings { Rulings }
+import ./surcharges { Surcharges }
 
 // Reprices past auctions, and prints each advertiser's credit as CSV.
 data Options {
@@ -26,6 +28,8 @@ Options is cli.Cli { log as "LOG", rows as "--by" }
 // The input could be read, but something in it is wrong.
 data Refused { message: Text }
 
+data Output { report: Text, warning: Text? }
+
 fn read_json<T: Json + Owned>(label: Str, file: cli.File) -> T {
   contents = io.read(file.path())
   json.decode_strict<T>(contents) catch e {
@@ -35,11 +39,11 @@ fn read_json<T: Json + Owned>(label: Str, file: cli.File) -> T {
   }
 }
 
-fn run(options: Options) -> Text {
+fn run(options: Options) -> Output {
   budgets = read_json<Map<Text, Budget>>("budgets", options.budgets)
   rulings = read_json<Rulings>("rulings", options.rulings)
   var correction = Correction.new(budgets, rulings), line_number = 0
-  var placements = report.ByPlacement()
+  var placements = report.ByPlacement(), surcharges = Surcharges()
   io.reader_or_stdin(options.log?.path()).each_line(line => {
     line_number += 1
     if line.trim().is_empty() { return }
@@ -47,17 +51,20 @@ fn run(options: Options) -> Text {
       fail Refused { message: "log line {line_number}: {e}" }
     }
 
-    if options.rows == :placement {
-      for charge in charges { placements.add(charge) }
+    for charge in charges {
+      surcharges.add(charge)
+      if options.rows == :placement { placements.add(charge) }
     }
   })
 
   statements = correction.statements() catch e { fail Refused { message: "{e}" } }
-  match options.rows {
+  text = match options.rows {
     :advertiser => report.by_advertiser(statements)
     :day => report.by_day(statements)
     :placement => placements.take_text()
   }
+
+  Output { report: text, warning: surcharges.warning() }
 }
 
 fn main() -> u8 {
@@ -70,7 +77,13 @@ fn main() -> u8 {
     }
   }
 
-  io.with_stdout(add => add(output)) catch e {
+  // Nobody may get the report without the warning. So it goes first, since a reader that stops
+  // early ends the program, and not through the log, which ignores a write that fails.
+  if output.warning is some(warning) {
+    :done = Stderr.write("reprice: warning: {system.unquoted_line(warning)}\n") else return 3
+  }
+
+  io.with_stdout(add => add(output.report)) catch e {
     return io.report(3, "reprice: the output is incomplete: {e}")
   }
 
