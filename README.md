@@ -101,8 +101,11 @@ These hold for any auctions, budgets and rulings that a `Correction` is given.
 - `statements` fails if a ruling matches nothing in the log or a placement's day has no budget, and names such a ruling or day. Otherwise it succeeds.
 - The library's calculations never overflow or panic, even if you call a `Ledger` or `Bill.total` directly.
 
+**The command**
+- It has a warning exactly if one of the correction's charges has a surcharge, and then prints no report until a write to standard error has succeeded. What that write says is only tested.
+
 ### Where the proofs stop
-- They begin with the values that the library is given, and end with the charges and statements that it returns. They can't tell whether the log and the budgets are true or the log has whole days, and they don't cover time or memory.
+- They begin with the values that the library is given, and, apart from the warning, end with the charges and statements that it returns. They can't tell whether the log and the budgets are true or the log has whole days, and they don't cover time or memory.
 - They take it that the real auctions used this price rule. The model below shares that reading (NOTES.md, question 5).
 - A `Ledger` that you use directly adds up and caps whatever you record. Only a `Correction` refuses repeats and unmatched rulings.
 - Two claims, on looking up whether a bid or a view is ruled invalid, only repeat their code. The model tests those lookups separately.
@@ -115,6 +118,7 @@ These hold for any auctions, budgets and rulings that a `Correction` is given.
 - That the order of the log, and of an auction's bids, doesn't matter.
 - That later rulings never lower a credit, unless they're against the advertiser or its own bids.
 - The limit's exact value, and the wording of each refusal.
-- Reading JSON, and all of the command: reading the files, passing them to the library, writing the CSV, escaping its names and the exit codes.
+- The warning's wording, its counts, its total and which auction it names.
+- Reading JSON, and the rest of the command: reading the files, passing them to the library, writing the CSV, escaping its names and the exit codes.
 
-Prices and bills are also compared with a plain model on generated logs. Those have discounts, surcharges, prices that were rounded down, slots out of order and minimum prices of 0. One test makes sure that each of these meets both a ruling and a cap.
+Prices, surcharges, bills and the warning are also compared with a plain model on generated logs. Those have discounts, surcharges, prices that were rounded down, slots out of order and minimum prices of 0. One test makes sure that each of these meets both a ruling and a cap.

@@ -11,7 +11,7 @@ import ../billing { Budget }
 import ./report
 import ../repricing { Correction }
 import ../rulings { Rulings }
-import ./surcharges { Surcharges }
+import ./surcharges { Surcharges, has_surcharge }
 
 // Reprices past auctions, and prints each advertiser's credit as CSV.
 data Options {
@@ -40,20 +40,28 @@ fn read_json<T: Json + Owned>(label: Str, file: cli.File) -> T {
 }
 
 fn run(options: Options) -> Output {
+  // There's a warning exactly if some placement has a surcharge.
+  claim if succeeds {
+    last Correction.statements(corrected) returned _
+      and (result.warning is not none) == has_surcharge(corrected.ledger.charges)
+  }
+
   budgets = read_json<Map<Text, Budget>>("budgets", options.budgets)
   rulings = read_json<Rulings>("rulings", options.rulings)
   var correction = Correction.new(budgets, rulings), line_number = 0
   var placements = report.ByPlacement(), surcharges = Surcharges()
   io.reader_or_stdin(options.log?.path()).each_line(line => {
+    invariant (surcharges.first_auction is not none) == has_surcharge(correction.ledger.charges)
+
     line_number += 1
     if line.trim().is_empty() { return }
     charges = correction.add(json.decode_strict<Auction>(line)) catch e {
       fail Refused { message: "log line {line_number}: {e}" }
     }
 
-    for charge in charges {
-      surcharges.add(charge)
-      if options.rows == :placement { placements.add(charge) }
+    surcharges.add(charges)
+    if options.rows == :placement {
+      for charge in charges { placements.add(charge) }
     }
   })
 
@@ -68,6 +76,13 @@ fn run(options: Options) -> Output {
 }
 
 fn main() -> u8 {
+  // No report is printed until its warning has been written.
+  claim before io.with_stdout(_) {
+    last run returned output and (output.warning is none or Stderr.write returned :done)
+  }
+
+  claim never uses Stdout except [io.with_stdout, cli.read, cli.report]
+
   // A second --rulings would otherwise replace the first, and its credits would be lost.
   options = cli.read<Options>("reprice", reject_repeats: true) catch e { return cli.report(e) }
   output = run(options) catch e {

@@ -11,13 +11,20 @@ pub type Surcharges {
 
 pub fn Surcharges.new() -> Surcharges { Surcharges {} }
 
-pub fn Surcharges.add(edit self, charge: Charge) {
-  @placements += 1
-  if charge.surcharge == 0 { return }
+pub spec fn has_surcharge(charges: [Charge]) -> Bool {
+  any charge in charges { charge.surcharge > 0 }
+}
 
-  @surcharged += 1
-  @total += charge.surcharge
-  if @first_auction is none { @first_auction = charge.auction }
+pub fn Surcharges.add(edit self, charges: [Charge]) {
+  claim (@first_auction is not none) == (old @first_auction is not none or has_surcharge(charges))
+
+  @placements += charges.size
+  for charge in charges {
+    if charge.surcharge == 0 { continue }
+    @surcharged += 1
+    @total += charge.surcharge
+    if @first_auction is none { @first_auction = charge.auction }
+  }
 }
 
 // Returns none if no placement had a surcharge.
