@@ -31,6 +31,15 @@ grep -qx 'ann,740.000000,20.000000,540.000000,560.000000,180.000000' out
 test "$(grep -c ',repriced$' out)" = 180000
 test "$(grep -c ',invalid_view$' out)" = 20000
 
+# A fee of 5% in every price is warned of, and isn't refunded as inflation. Each day's views now cost
+# 42, the valid ones 37.80, and at their corrected prices 10.80.
+echo '{"ann":{"daily":100}}' > budgets
+sed 's/"price":0.004/"price":0.0042/' log | "$PROGRAM" --budgets budgets --rulings rulings > out 2> err
+grep -qx 'ann,840.000000,84.000000,540.000000,624.000000,216.000000' out
+diff - err <<END
+reprice: warning: surcharges on 200000 of 200000 placements, 40.000000 in all, first in auction "a0"
+END
+
 # Ann and a bot take turns down the feed, each bidding 1 less than the last. Without the bot, each
 # of Ann's 2,500 placements costs the minimum, since her own bids set no price.
 awk 'BEGIN {
