@@ -2,7 +2,7 @@
 
 A library, and a small command, that reprices past advertising auctions after a fraudulent bidder or invalid views are removed. It keeps the placements that really ran, recomputes their prices and reapplies the daily budgets. Each advertiser gets a credit, divided into invalid views and inflated prices.
 
-Bids are ranked by their amount times their quality weight. A placement pays just enough to match the score of the next best valid bid, and at least its minimum price. NOTES.md has the details, and the choices that SPEC.md left open.
+Bids are ranked by their amount times their quality weight. A placement pays just enough to match the score of the next best valid bid, and at least its minimum price. NOTES.md has the details.
 
 A placement's **rule price** is what that rule gives among all of its auction's bids, valid or not. Its **surcharge** is how far its logged price is above that, as it may be through a fee, and is 0 if it's at or below it. No ruling caused a surcharge, so it's kept as an amount on top of the recomputed price, and is only refunded with an invalid view.
 
@@ -37,6 +37,7 @@ If any placement has a surcharge, whether or not a ruling touches it, the comman
 Amounts are for one view, in one currency. Amounts and weights are exact, with up to six decimal places.
 
 - **Give it whole days.** It can't tell that auctions are missing, and without them it may refund what a cap had forgiven.
+- **It assumes that the real auctions used this price rule.** The rule skips an advertiser's own bids, bids below the placement's minimum and bids that scored higher. If the real auctions counted other rivals, credits can be wrong. The warning is a sign of that, though its absence is no proof.
 - **A credit is measured from the original bill.** If more rulings arrive later, run it with all of them in one file, and subtract what you've already paid. Subtract the whole credit, since money can move between its two parts. The difference can be negative if a new ruling is against the advertiser or one of its own bids.
 
 A million auctions of eight bids each (780 MB) take about 5 seconds and 100 MB. `--by placement` also holds its whole report in memory. An auction's time grows with its bids times its placements, so one with 40,000 of each takes about 7 seconds.
@@ -106,7 +107,7 @@ These hold for any auctions, budgets and rulings that a `Correction` is given.
 
 ### Where the proofs stop
 - They begin with the values that the library is given, and, apart from the warning, end with the charges and statements that it returns. They can't tell whether the log and the budgets are true or the log has whole days, and they don't cover time or memory.
-- They take it that the real auctions used this price rule. The model below shares that reading (NOTES.md, question 5).
+- They take it that the real auctions used this price rule. The model below shares that reading.
 - A `Ledger` that you use directly adds up and caps whatever you record. Only a `Correction` refuses repeats and unmatched rulings.
 - Two claims, on looking up whether a bid or a view is ruled invalid, only repeat their code. The model tests those lookups separately.
 
