@@ -84,5 +84,4 @@ proof fn charges_have_bids(charges: [Charge], log: [Auction], rulings: Rulings) 
   shown = last.bids.filter(bid => bid.placement is not none)
   start = charges.size - shown.size
   charges_have_bids(charges[..start], log[..log.size - 1], rulings)
-  prove charges == charges[..start] + charges[start..]
 }
