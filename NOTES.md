@@ -15,6 +15,9 @@ README.md defines a placement's rule price and its surcharge.
 7. Nobody gets a credit that no ruling caused, and a fraudulent bidder gets none.
 8. Unless its view is invalid, a placement's price never falls by more than taking out the invalid bids lowered the rule's price.
 9. If any placement was charged more than its rule price, the command never prints a report without the warning.
+10. No round pays an advertiser anything that takes its total paid above its credit, and no round lowers what it has been paid.
+11. A round that's run again on the settlement that it saved has nothing due.
+12. Rounds on one log and its budgets end with the same credits as one run with all their rulings.
 
 ## Other rules
 - An invalid bid that won keeps its logged price, even if its view is invalid too. That advertiser's other bids are corrected as usual, unless it's ruled fraudulent.
@@ -25,9 +28,16 @@ README.md defines a placement's rule price and its surcharge.
 - Of two bids with the same score, the one in the earlier slot ranks higher, and one that wasn't shown ranks last.
 - A bid whose view was invalid is still a valid bid, and still sets other prices.
 - An auction that's in the log twice is refused, even if both copies are the same.
-- A ruling that matches nothing in the log is refused, and so is an invalid view of an ad that wasn't shown.
+- A new ruling that matches nothing in the log is refused, and so is an invalid view of an ad that wasn't shown. A ruling that's in the settlement isn't new, even if the rulings file repeats it.
 - A day with a placement and no budget is refused, and isn't taken to be uncapped.
 - The command skips blank lines in the log, and refuses a JSON field that it doesn't know.
 - A name that a spreadsheet would run as a formula is printed with a ' before it.
 - A control character, a line break or a direction mark in a name is printed as an escape, such as `\u{1b}`. Where a name already has `\u{`, that backslash is printed as `\u{5c}`.
 - The command refuses a ruling or a budget that's listed twice, and an option that's given twice.
+- A day is in the log if any auction is on it, even one in which no ad was shown.
+- An unmatched ruling or a missing budget is reported before a day that doesn't agree with the settlement, and that before a credit that's too large. Each is refused with any `--by`.
+- The limit on a credit applies after the round, so a settlement that's above it is accepted if the round brings it down.
+- A settlement's fields are all required, except those inside `rulings`, so a file that has lost its `paid` never counts as nothing paid.
+- An advertiser stays in the settlement for good, even with no credit.
+- A saved settlement has its names, days and rulings in order, so the order of the input doesn't change its bytes.
+- `--save` takes a link or a folder to be a file that's already there. If a file appears while the command runs, it's kept, and the command exits with 3 after its report.
