@@ -77,3 +77,16 @@ pub fn Rulings.remove_matches(edit self, auction: Auction) {
     if bid.placement is not none { _ = @invalid_views.swap_remove(ad) }
   }
 }
+
+// The same rulings, with bidders by name, and bids and views by auction and then by ad.
+pub fn Rulings.sorted(self) -> Rulings {
+  Rulings {
+    fraudulent_bidders: Set.of(@fraudulent_bidders.keys().sorted()),
+    invalid_bids: sorted_ads(@invalid_bids),
+    invalid_views: sorted_ads(@invalid_views),
+  }
+}
+
+fn sorted_ads(ads: Set<AdInAuction>) -> Set<AdInAuction> {
+  Set.of(ads.keys().sorted_by(named => (named.auction[..], named.ad[..])))
+}

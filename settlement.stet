@@ -1,0 +1,39 @@
+// What one round of rulings hands to the next: the rulings so far, each advertiser's corrected days
+// and what it has been paid. Users may edit its file, so these types refuse what can't be right.
+pub module
+
+import json { Json }
+import time
+import ./auction { Amount }
+import ./rulings { Rulings }
+
+// `spent` is the day's logged prices before the cap. The last two fields are the day's credit.
+pub data SettledDay {
+  spent: Amount,
+  budget: Amount,
+  invalid_views: Amount,
+  inflated_prices: Amount,
+}
+  where inflated_prices <= spent - invalid_views, "the credit is above what was spent",
+    inflated_prices <= budget - invalid_views, "the credit is above the budget"
+
+// No field here has a default, since a file that had lost one would pay the same credit again.
+pub data Account { paid: Amount, days: Map<time.Date, SettledDay> }
+pub data Settlement { rulings: Rulings, advertisers: Map<Text, Account> }
+
+pub Settlement is Json { is_saved = true }
+
+// The settlement that a first round begins with.
+pub fn Settlement.empty() -> Settlement { Settlement { rulings: Rulings {}, advertisers: Map() } }
+
+// The text of a settlement's file. It's sorted, so equal settlements have the same text.
+pub fn Settlement.to_json(self) -> Text {
+  var advertisers = Map<Text, Account>()
+  for name in @advertisers.keys().sorted() {
+    account = @advertisers[name]
+    days = Map.of(account.days.keys().sorted(), day => (day, account.days[day]))
+    advertisers[name] = Account { paid: account.paid, days }
+  }
+
+  "{json.pretty(json.encode(Settlement { rulings: @rulings.sorted(), advertisers }))}\n"
+}
