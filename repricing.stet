@@ -26,10 +26,11 @@ part proofs/repricing
 // bids.
 pub type Correction {
   pub readonly budgets: Map<Text, Budget>,
-  pub readonly rulings: Rulings,
+  pub readonly rulings: Rulings,  // All that apply, whether they're new or earlier.
+  pub readonly new_rulings: ProofOnly<Rulings>,
   pub readonly ledger: Ledger,
   pub readonly auction_ids: Set<Text> = Set(),
-  unmatched: Rulings,  // The rulings that no auction has matched yet.
+  unmatched: Rulings,  // The new rulings that no auction has matched yet.
   pub readonly log: ProofOnly<List<Auction>> = proof_only([]),  // All that were accepted.
 }
   // The ledger holds what the rulings make of the log, and nothing else.
@@ -42,7 +43,7 @@ pub type Correction {
   claim every id: Text { @auction_ids.has(id) == has_auction(@log, id) }
 
   claim every ruling: Ruling {
-    @unmatched.has(ruling) == is_unmatched(ruling, @rulings, @log)
+    @unmatched.has(ruling) == is_unmatched(ruling, @new_rulings, @log)
   }
 
 pub type BadLog = repeated_auction(Text) | total_too_large
@@ -56,17 +57,30 @@ BadLog is Shown {
   }
 }
 
-// `budgets` is keyed by advertiser.
-pub fn Correction.new(take budgets: Map<Text, Budget>, take rulings: Rulings) -> Correction {
-  claim identical(result.budgets, old budgets) and identical(result.rulings, old rulings)
+// `budgets` is keyed by advertiser. The `earlier` rulings apply too, but they were made on other
+// logs, so they needn't match this one, even if `rulings` repeats them.
+pub fn Correction.new(
+  take budgets: Map<Text, Budget>,
+  take rulings: Rulings,
+  earlier: Rulings = Rulings {},
+) -> Correction {
+  claim identical(result.budgets, old budgets)
+  claim every ruling: Ruling {
+    result.rulings.has(ruling) == ((old rulings).has(ruling) or earlier.has(ruling))
+      and result.new_rulings.has(ruling) == ((old rulings).has(ruling) and not earlier.has(ruling))
+  }
+
   claim result.ledger.charges.is_empty() and result.auction_ids.is_empty() and result.log.is_empty()
 
-  Correction { budgets, rulings, ledger: Ledger(), unmatched: rulings }
+  unmatched = rulings.without(earlier)
+  rulings.add_all(earlier)
+  Correction { budgets, rulings, new_rulings: proof_only(unmatched), ledger: Ledger(), unmatched }
 }
 
 // Corrects an auction's placements, and returns their charges before budget caps.
 pub fn Correction.add(edit self, auction: Auction) -> List<Charge> fails BadLog {
   claim identical(@budgets, old @budgets) and identical(@rulings, old @rulings)
+  claim identical(@new_rulings, old @new_rulings)
   claim if succeeds {
     are_charges_for(result, auction, @rulings)
       and @ledger.charges == old @ledger.charges + result
@@ -106,14 +120,14 @@ pub fn Correction.add(edit self, auction: Auction) -> List<Charge> fails BadLog 
 pub fn Correction.statements(self) -> Map<Text, Statement> fails UnmatchedRuling | ledger.NoBudget {
   claim if succeeds { are_statements_for(result, @ledger.charges, @budgets) }
 
-  // It fails only for a ruling that matches nothing or a budget that's missing, and names one.
+  // It fails only for a new ruling that matches nothing or a budget that's missing, and names one.
   claim succeeds
-    == ((every ruling: Ruling { not is_unmatched(ruling, @rulings, @log) })
+    == ((every ruling: Ruling { not is_unmatched(ruling, @new_rulings, @log) })
       and every advertiser: Text, day: time.Date {
         if has_placement(@log, advertiser, day) { has_budget(@budgets, advertiser, day) }
       })
 
-  claim if fails UnmatchedRuling { ruling } { is_unmatched(ruling, @rulings, @log) }
+  claim if fails UnmatchedRuling { ruling } { is_unmatched(ruling, @new_rulings, @log) }
   claim if fails ledger.NoBudget { advertiser, day } {
     has_placement(@log, advertiser, day) and not has_budget(@budgets, advertiser, day)
   }

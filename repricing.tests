@@ -2,8 +2,8 @@ import ./auction { Amount, largest_amount }
 import ./billing { Bill }
 import ./samples { auction_of, lost, rulings_of, won }
 
-fn correction_for(rulings: Rulings) -> Correction {
-  Correction.new(Map.of_pairs([("ann", Budget { daily: 100 })]), rulings)
+fn correction_for(rulings: Rulings, earlier: Rulings = Rulings {}) -> Correction {
+  Correction.new(Map.of_pairs([("ann", Budget { daily: 100 })]), rulings, earlier)
 }
 
 fn ann_beats_bot(id: Str) -> Auction { auction_of(id, [won("ann", 9, 1, 4), lost("bot", 4)]) }
@@ -61,8 +61,8 @@ test "prices may add up to the largest amount, and no further" {
   expect "{BadLog.total_too_large}" == "the prices add up to more than 9,223,372,036,854.775807"
 }
 
-fn refusal(rulings: Rulings) -> Text {
-  var correction = correction_for(rulings)
+fn refusal(rulings: Rulings, earlier: Rulings = Rulings {}) -> Text {
+  var correction = correction_for(rulings, earlier)
   _ = correction.add(ann_beats_bot("a1"))
   _ = correction.statements() catch e { return "{e}" }
   "accepted"
@@ -80,4 +80,22 @@ test "a ruling that matches nothing is refused" {
 test "rulings may overlap" {
   expect refusal(rulings_of(["ann", "bot"], [("a1", "ann"), ("a1", "bot")], [("a1", "ann")]))
     == "accepted"
+}
+
+test "earlier rulings apply along with the new ones" {
+  var correction = correction_for(rulings_of(views: [("a2", "ann")]), earlier: rulings_of(["bot"]))
+  expect correction.add(ann_beats_bot("a1")).map(charge => charge.corrected_price) == [1]
+  expect correction.add(ann_beats_bot("a2")).map(charge => charge.corrected_price) == [0]
+}
+
+test "an earlier ruling needn't match, even if it's repeated, and a new one still must" {
+  earlier = rulings_of(["gone"], [("z1", "hats")], [("z2", "hats")])
+  expect refusal(rulings_of(), earlier) == "accepted"
+  expect refusal(earlier, earlier) == "accepted"
+  expect refusal(rulings_of(["gone", "bto"]), earlier)
+    == `the fraudulent bidder "bto" has no bid in the log`
+
+  // The earlier ruling on this ad was about its bid.
+  expect refusal(rulings_of(views: [("z1", "hats")]), earlier)
+    == `the log has no view of ad "hats" in auction "z1"`
 }

@@ -78,6 +78,28 @@ pub fn Rulings.remove_matches(edit self, auction: Auction) {
   }
 }
 
+pub fn Rulings.add_all(edit self, others: Rulings) {
+  claim every ruling: Ruling {
+    @has(ruling) == ((old self).has(ruling) or others.has(ruling))
+  }
+
+  @fraudulent_bidders.add_all(others.fraudulent_bidders)
+  @invalid_bids.add_all(others.invalid_bids)
+  @invalid_views.add_all(others.invalid_views)
+}
+
+pub fn Rulings.without(self, others: Rulings) -> Rulings {
+  claim every ruling: Ruling {
+    result.has(ruling) == (@has(ruling) and not others.has(ruling))
+  }
+
+  Rulings {
+    fraudulent_bidders: @fraudulent_bidders.difference(others.fraudulent_bidders),
+    invalid_bids: @invalid_bids.difference(others.invalid_bids),
+    invalid_views: @invalid_views.difference(others.invalid_views),
+  }
+}
+
 // The same rulings, with bidders by name, and bids and views by auction and then by ad.
 pub fn Rulings.sorted(self) -> Rulings {
   Rulings {
