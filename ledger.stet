@@ -179,6 +179,13 @@ pub fn Ledger.record(edit self, charge: Charge) fails TotalTooLarge {
     and is_total(total, charges_of(@charges, charge.advertiser, charge.day))
 }
 
+// What the advertiser's placements on that day were charged at the time, before the cap.
+pub fn Ledger.spent(self, advertiser: Text, day: time.Date) -> Amount {
+  claim result.units == logged_cost(charges_of(@charges, advertiser, day))
+
+  @accounts.get(advertiser)?.get(day)?.logged else 0
+}
+
 // Fails if a budget is missing. Taking that to mean "no cap" could refund what a cap had forgiven.
 pub fn Ledger.statements(self, budgets: Map<Text, Budget>) -> Map<Text, Statement> fails NoBudget {
   claim if succeeds { are_statements_for(result, @charges, budgets) }

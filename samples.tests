@@ -37,3 +37,13 @@ pub fn rulings_of(
     invalid_views: Set.of(views.map(((auction, ad)) => AdInAuction { auction, ad })),
   }
 }
+
+// An auction in which only Ann's ad is shown.
+pub fn ann_wins(id: Str, price: Amount, losers: [Bid], day: Int = 4) -> Auction {
+  boots = Bid { ..won("ann", 5, 1, price, minimum_price: 0.5), ad: "boots" }
+  auction_of(id, [boots] + losers, day)
+}
+
+pub fn a1() -> Auction { ann_wins("a1", 4, [lost("bot", 4), lost("cy", 2)]) }
+pub fn a2() -> Auction { ann_wins("a2", 3, [lost("bob", 3)]) }
+pub fn b1() -> Auction { ann_wins("b1", 2, [lost("bob", 2)], day: 5) }

@@ -1,0 +1,105 @@
+import ./auction { Amount, largest_amount }
+import ./samples { a1, a2, ann_wins, auction_of, b1, january, lost, rulings_of, won }
+
+fn round_on(
+  settled: Settlement,
+  log: [Auction],
+  rulings: Rulings = Rulings {},
+  daily: Amount = 6,
+) -> Round {
+  budgets: Map<Text, Budget> = Map.of(["ann", "bob"], name => (name, Budget { daily }))
+  var round = Round.new(settled, budgets, rulings)
+  for auction in log { _ = round.add(auction) }
+  round
+}
+
+// Ann's invalid views, inflated prices, credit, paid, due and overpaid.
+fn Payout.row(self) -> List<Amount> {
+  ann = @payments["ann"]
+  [ann.invalid_views, ann.inflated_prices, ann.credit(), ann.paid, ann.due(), ann.overpaid()]
+}
+
+fn first_payout() -> Payout {
+  round_on(Settlement.empty(), [a1(), a2()], rulings_of(["bot"])).payout()
+}
+
+fn second_payout() -> Payout {
+  round_on(first_payout().next, [a1(), a2()], rulings_of(views: [("a2", "boots")])).payout()
+}
+
+test "a first round's credit is due, and isn't due again" {
+  first = first_payout()
+  expect first.payments.keys() == ["ann"]
+  expect first.row() == [0, 1, 1, 0, 1, 0]
+
+  day = SettledDay { spent: 7, budget: 6, invalid_views: 0, inflated_prices: 1 }
+  ann = Account { paid: 1, days: Map.of_pairs([(january(4), day)]) }
+  expect first.next
+    == Settlement { rulings: rulings_of(["bot"]), advertisers: Map.of_pairs([("ann", ann)]) }
+
+  again = round_on(first.next, [a1(), a2()], rulings_of(["bot"])).payout()
+  expect again.row() == [0, 1, 1, 1, 0, 0]
+  expect again.next == first.next
+}
+
+test "a day that's given again is corrected under the old rulings and the new" {
+  expect second_payout().row() == [2, 2, 4, 1, 3, 0]
+  expect second_payout().next.advertisers["ann"].paid == 4
+}
+
+test "other days are kept, and the statements leave them out" {
+  round = round_on(second_payout().next, [b1()], rulings_of(views: [("b1", "boots")]))
+  expect round.statements()["ann"].days.keys() == [january(5)]
+
+  payout = round.payout()
+  expect payout.row() == [4, 2, 6, 4, 2, 0]
+  expect payout.next.advertisers["ann"].days.keys() == [january(4), january(5)]
+  expect payout.next.rulings == rulings_of(["bot"], views: [("a2", "boots"), ("b1", "boots")])
+}
+
+test "an overpayment stays paid, and later credits are set against it" {
+  over = round_on(first_payout().next, [a1(), a2()], rulings_of(bids: [("a1", "boots")])).payout()
+  expect over.row() == [0, 0, 0, 1, 0, 1]
+  expect over.next.advertisers["ann"].paid == 1
+  expect round_on(over.next, [b1()], rulings_of(views: [("b1", "boots")])).payout().row()
+    == [2, 0, 2, 1, 1, 0]
+}
+
+test "a fraudulent bidder loses its credit on kept days too" {
+  payout = round_on(second_payout().next, [b1()], rulings_of(["ann"])).payout()
+  expect payout.row() == [0, 0, 0, 4, 0, 4]
+  expect payout.next.advertisers["ann"].days[january(4)]
+    == SettledDay { spent: 7, budget: 6, invalid_views: 0, inflated_prices: 0 }
+}
+
+test "so does one that was added to the settlement by hand, and isn't in the log" {
+  var settled = second_payout().next
+  settled.rulings.fraudulent_bidders.add("ann")
+  expect round_on(settled, []).payout().row() == [0, 0, 0, 4, 0, 4]
+}
+
+test "a late auction can use up the room that a credit had under the cap" {
+  log = [a1(), a2(), ann_wins("a3", 0.5, [])]
+  expect round_on(first_payout().next, log).payout().row() == [0, 0.5, 0.5, 1, 0, 0.5]
+}
+
+test "a credit may reach the largest amount over several rounds, and no further" {
+  most: Amount = largest_amount - 2
+  log = [auction_of("z", [won("ann", most, 1, most), lost("bot", 0)], day: 1)]
+  settled = round_on(Settlement.empty(), log, rulings_of(views: [("z", "ann")]), most).payout().next
+  full = round_on(settled, [b1()], rulings_of(views: [("b1", "boots")])).payout()
+  expect full.next.advertisers["ann"].paid == largest_amount
+
+  over = round_on(full.next, [a1()], rulings_of(["bot"]))
+  expect over.payout() fails CreditTooLarge { advertiser: "ann" }
+  expect over.statements() fails CreditTooLarge { advertiser: "ann" }
+}
+
+test "a settlement that's above the limit is accepted only if the round brings it down" {
+  most = largest_amount
+  day = SettledDay { spent: most, budget: most, invalid_views: most, inflated_prices: 0 }
+  var settled = Settlement.empty()
+  settled.advertisers["ann"] = Account { paid: 0, days: Map.of([1, 2], at => (january(at), day)) }
+  expect round_on(settled, [b1()]).payout() fails CreditTooLarge { advertiser: "ann" }
+  expect round_on(settled, [b1()], rulings_of(["ann"])).payout().row() == [0, 0, 0, 0, 0, 0]
+}
