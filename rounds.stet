@@ -10,7 +10,7 @@ pub module
 must not panic
 
 import time
-import ./auction { Auction }
+import ./auction { Amount, Auction }
 import ./billing { Bill, Budget }
 import ./charges { Charge }
 import ./ledger { NoBudget, Statement }
@@ -19,11 +19,35 @@ import ./repricing { BadLog, Correction, UnmatchedRuling }
 import ./rulings { Rulings }
 import ./settlement { Account, SettledDay, Settlement }
 
-pub type Round { pub readonly settled: Settlement, pub readonly correction: Correction }
+pub type Round {
+  pub readonly settled: Settlement,
+  pub readonly correction: Correction,
+  days: Set<time.Date> = Set(),  // Those with any auction, even one in which no ad was shown.
+}
 
 // There's a payment for each advertiser that was settled or had a placement. `next` counts what's
 // due as paid.
 pub data Payout { payments: Map<Text, Payment>, next: Settlement }
+
+// The log has an auction on a settled day, and can't be all of that day as it was settled.
+pub data DayConflict { advertiser: Text, day: time.Date, reason: Conflict }
+
+pub type Conflict =
+  | no_placement
+  | other_budget(settled: Amount, now: Amount)
+  | less_spent(settled: Amount, now: Amount)
+
+DayConflict is Shown {
+  fn text(self) -> Text {
+    details = match @reason {
+      :no_placement => "but the log has that day without any of its placements"
+      :other_budget(settled, now) => "with a budget of {settled.text()}, which is now {now.text()}"
+      :less_spent(settled, now) => "with {settled.text()} spent, but the log has only {now.text()}"
+    }
+
+    "\"{@advertiser}\" was settled for {@day}, {details}"
+  }
+}
 
 pub fn Round.new(
   take settled: Settlement,
@@ -36,13 +60,16 @@ pub fn Round.new(
 
 // Corrects an auction's placements under all of the rulings, as `Correction.add` does.
 pub fn Round.add(edit self, auction: Auction) -> List<Charge> fails BadLog {
-  @correction.add(auction)
+  charges = @correction.add(auction)
+  @days.add(auction.day)
+  charges
 }
 
 // Returns the statements for this log alone. It refuses whatever `payout` does.
 pub fn Round.statements(self) -> Map<Text, Statement>
-    fails UnmatchedRuling | NoBudget | CreditTooLarge {
+    fails UnmatchedRuling | NoBudget | DayConflict | CreditTooLarge {
   statements = @correction.statements()
+  if @first_conflict(statements) is some(conflict) { fail conflict }
 
   // One log's credits always fit, so only a settled advertiser's can be too large.
   for advertiser, _ in @settled.advertisers {
@@ -53,7 +80,8 @@ pub fn Round.statements(self) -> Map<Text, Statement>
 }
 
 // Call this once the whole log is in.
-pub fn Round.payout(self) -> Payout fails UnmatchedRuling | NoBudget | CreditTooLarge {
+pub fn Round.payout(self) -> Payout
+    fails UnmatchedRuling | NoBudget | DayConflict | CreditTooLarge {
   statements = @statements()
   var advertisers = Set.of(@settled.advertisers.keys())
   advertisers.extend(statements.keys())
@@ -68,6 +96,31 @@ pub fn Round.payout(self) -> Payout fails UnmatchedRuling | NoBudget | CreditToo
   }
 
   Payout { payments, next: Settlement { rulings: @correction.rulings, advertisers: accounts } }
+}
+
+// A day in the log replaces the settled one, so if only part of it were given, its cap could
+// forgive less, and that spending would be refunded.
+fn Round.first_conflict(self, statements: Map<Text, Statement>) -> DayConflict? {
+  for advertiser in @settled.advertisers.keys().sorted() {
+    days = @settled.advertisers[advertiser].days
+    for day in days.keys().sorted() {
+      if not @days.has(day) { continue }
+      bill = statements.get(advertiser)?.days.get(day)
+        else return DayConflict { advertiser, day, reason: :no_placement }
+      if conflict_between(days[day], @fresh_day(advertiser, day, bill)) is some(reason) {
+        return DayConflict { advertiser, day, reason }
+      }
+    }
+  }
+
+  none
+}
+
+// More may have been spent, since auctions can arrive late.
+fn conflict_between(settled: SettledDay, fresh: SettledDay) -> Conflict? {
+  if fresh.budget != settled.budget { return :other_budget(settled.budget, fresh.budget) }
+  if fresh.spent < settled.spent { return :less_spent(settled.spent, fresh.spent) }
+  none
 }
 
 // The advertiser's days after this round, with what it had been paid before it.

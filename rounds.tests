@@ -103,3 +103,57 @@ test "a settlement that's above the limit is accepted only if the round brings i
   expect round_on(settled, [b1()]).payout() fails CreditTooLarge { advertiser: "ann" }
   expect round_on(settled, [b1()], rulings_of(["ann"])).payout().row() == [0, 0, 0, 0, 0, 0]
 }
+
+fn refusal(round: Round) -> Text {
+  _ = round.statements() catch e {
+    expect round.payout() fails
+    return "{e}"
+  }
+
+  expect round.payout() succeeds
+  "accepted"
+}
+
+test "a settled day that's given again needs the same budget, and at least as much spent" {
+  settled = first_payout().next
+  expect refusal(round_on(settled, [a1()]))
+    == `"ann" was settled for 2027-01-04, with 7.000000 spent, but the log has only 4.000000`
+  expect refusal(round_on(settled, [a1(), ann_wins("a2", 2.999999, [])])).contains("6.999999")
+  expect refusal(round_on(settled, [a1(), ann_wins("a2", 3.000001, [])])) == "accepted"
+  expect refusal(round_on(settled, [a1(), a2()], daily: 7))
+    == `"ann" was settled for 2027-01-04, with a budget of 6.000000, which is now 7.000000`
+  expect refusal(round_on(settled, [a1(), a2()], daily: 5.999999)).contains("5.999999")
+}
+
+test "a kept day's budget isn't compared" {
+  expect refusal(round_on(first_payout().next, [b1()], daily: 7)) == "accepted"
+}
+
+test "any auction on a settled day needs a placement of each advertiser that's settled for it" {
+  other = auction_of("a9", each([won("bob", 5, 1, 1)], [lost("ann", 5)], []))
+  expect refusal(round_on(first_payout().next, [b1(), other]))
+    == `"ann" was settled for 2027-01-04, but the log has that day without any of its placements`
+}
+
+test "that holds even if it spent nothing, or is fraudulent" {
+  free = auction_of("a1", [won("ann", 5, 1, 0, minimum_price: 0)])
+  settled = round_on(Settlement.empty(), [free], rulings_of(["ann"])).payout().next
+  expect round_on(settled, [auction_of("a2", [])]).payout() fails DayConflict {
+    reason: :no_placement,
+    ..,
+  }
+}
+
+test "the first conflict is named, by advertiser and then by day" {
+  bob_wins = auction_of("c1", [won("bob", 5, 1, 1)], day: 1)
+  settled = round_on(Settlement.empty(), [bob_wins, b1(), a1()]).payout().next
+  empty_days = [5, 1, 4].map(day => auction_of("e{day}", [], day))
+  expect refusal(round_on(settled, empty_days)).starts_with(`"ann" was settled for 2027-01-04`)
+  expect refusal(round_on(settled, empty_days[..2])).starts_with(`"ann" was settled for 2027-01-05`)
+}
+
+test "an auction that's refused doesn't put its day in the log" {
+  var round = round_on(first_payout().next, [b1()])
+  expect round.add(auction_of("b1", [], day: 4)) fails :repeated_auction("b1")
+  expect refusal(round) == "accepted"
+}
