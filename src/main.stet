@@ -1,4 +1,5 @@
-// reprice [LOG] --budgets FILE --rulings FILE [--by advertiser|day|placement]
+// reprice [LOG] --budgets FILE --rulings FILE [--settled FILE]
+//     [--by advertiser|day|placement|payment]
 //
 // Drives the library from files. It prints nothing unless all of the input is accepted.
 import cli
@@ -10,7 +11,9 @@ import ../auction { Auction }
 import ../billing { Budget }
 import ./report
 import ../repricing { Correction }
+import ../rounds { Round }
 import ../rulings { Rulings }
+import ../settlement { Settlement }
 import ./surcharges { Surcharges, has_surcharge }
 
 // Reprices past auctions, and prints each advertiser's credit as CSV.
@@ -18,10 +21,11 @@ data Options {
   log: cli.File?,            // one auction on each line, as JSON (default: standard input)
   budgets: cli.File,         // each advertiser's daily budget, as JSON
   rulings: cli.File,         // the bidders, bids and views that are ruled invalid, as JSON
+  settled: cli.File?,        // the settlement that the last round saved (default: an empty one)
   rows: Rows = :advertiser,  // what each row of the report is about
 }
 
-type Rows = advertiser | day | placement
+type Rows = advertiser | day | placement | payment
 
 Options is cli.Cli { log as "LOG", rows as "--by" }
 
@@ -48,14 +52,20 @@ fn run(options: Options) -> Output {
 
   budgets = read_json<Map<Text, Budget>>("budgets", options.budgets)
   rulings = read_json<Rulings>("rulings", options.rulings)
-  var correction = Correction.new(budgets, rulings), line_number = 0
+  settled = match options.settled {
+    some(file) => read_json<Settlement>("settlement", file)
+    none => Settlement.empty()
+  }
+
+  var round = Round.new(settled, budgets, rulings), line_number = 0
   var placements = report.ByPlacement(), surcharges = Surcharges()
   io.reader_or_stdin(options.log?.path()).each_line(line => {
-    invariant (surcharges.first_auction is not none) == has_surcharge(correction.ledger.charges)
+    invariant (surcharges.first_auction is not none)
+      == has_surcharge(round.correction.ledger.charges)
 
     line_number += 1
     if line.trim().is_empty() { return }
-    charges = correction.add(json.decode_strict<Auction>(line)) catch e {
+    charges = round.add(json.decode_strict<Auction>(line)) catch e {
       fail Refused { message: "log line {line_number}: {e}" }
     }
 
@@ -65,11 +75,16 @@ fn run(options: Options) -> Output {
     }
   })
 
-  statements = correction.statements() catch e { fail Refused { message: "{e}" } }
   text = match options.rows {
-    :advertiser => report.by_advertiser(statements)
-    :day => report.by_day(statements)
-    :placement => placements.take_text()
+    :advertiser => report.by_advertiser(round.statements())
+    :day => report.by_day(round.statements())
+    :placement => {
+      _ = round.statements()  // Every report refuses the same input.
+      placements.take_text()
+    }
+    :payment => report.by_payment(round.payout().payments)
+  } catch e {
+    fail Refused { message: "{e}" }
   }
 
   Output { report: text, warning: surcharges.warning() }

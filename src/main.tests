@@ -4,7 +4,7 @@ import tasks
 import server/scenarios { CommandResult, run_command, start_command, write_file }
 import ../auction { Amount, Bid, Money, Quality, Slot, largest_amount }
 import ../model { World, busy_world }
-import ../samples { auction_of, lost, won }
+import ../samples { a1, a2, ann_wins, auction_of, b1, lost, won }
 
 const demo_log: Str = embed "../demo/log.jsonl"
 const demo_budgets: Str = embed "../demo/budgets.json"
@@ -406,6 +406,12 @@ test "every report has the warning, in the log's order, and a refusal has none" 
       a1,2027-01-04,1,ann,ann,0.750000,0.750000,unchanged
 
       """
+    :payment => """
+      advertiser,invalid_views,inflated_prices,credit,paid,due,overpaid
+      ann,0.000000,0.000000,0.000000,0.000000,0.000000,0.000000
+      bot,0.000000,0.000000,0.000000,0.000000,0.000000,0.000000
+
+      """
   }
 
   stderr =
@@ -525,5 +531,145 @@ test "a reader that goes away ends the tool with 141" with scenarios {
     process = start_command("log {files}")
     process.close_output()
     expect process.wait_for_exit(1m) == 141
+  })
+}
+
+const no_rulings = `{}`
+const bot_is_fraudulent = `{"fraudulent_bidders":["bot"]}`
+const a2_is_invalid = `{"invalid_views":[{"auction":"a2","ad":"boots"}]}`
+const b1_is_invalid = `{"invalid_views":[{"auction":"b1","ad":"boots"}]}`
+
+// What a first round on a1 and a2 settles, if bot is fraudulent.
+const first_settlement = `{"rulings": {"fraudulent_bidders": ["bot"]},`
+  + `"advertisers": {"ann": {"paid": 1, "days": {"2027-01-04":`
+  + `{"spent": 7, "budget": 6, "invalid_views": 0, "inflated_prices": 1}}}}}`
+
+// Runs a scene in which Ann's budget is 6, and that settlement is in the file "first".
+fn with_settlement(scene: fn()) {
+  with_tool(() => {
+    write_file("budgets", `{"ann":{"daily":6}}`)
+    write_file("first", first_settlement)
+    scene()
+  })
+}
+
+fn run_round(log: [Auction], rulings: Str, options: Str) -> CommandResult {
+  write_file("rulings", rulings)
+  run_command("{files} {options}", log.map(auction => json.encode(auction)).join("\n"))
+}
+
+fn ann_is_paid(amounts: [Amount]) -> CommandResult {
+  CommandResult {
+    stdout: "advertiser,invalid_views,inflated_prices,credit,paid,due,overpaid\n"
+      + "ann,{amounts.map(amount => amount.text()).join(",")}\n",
+  }
+}
+
+test "with no settlement, all of a credit is due" with scenarios {
+  with_settlement(() => {
+    expect run_round([a1(), a2()], bot_is_fraudulent, "--by payment")
+      == ann_is_paid([0, 1, 1, 0, 1, 0])
+  })
+}
+
+test "the settlement's rulings apply in every report" with scenarios {
+  log = [a1(), a2()]
+  with_settlement(() => {
+    expect run_round(log, a2_is_invalid, "--settled first --by payment")
+      == ann_is_paid([2, 2, 4, 1, 3, 0])
+    expect run_round(log, a2_is_invalid, "--settled first --by advertiser")
+      == CommandResult { stdout: header + "ann,6.000000,2.000000,2.000000,4.000000,2.000000\n" }
+    expect run_round(log, a2_is_invalid, "--settled first --by day").stdout.lines()[1..]
+      == ["ann,2027-01-04,6.000000,2.000000,2.000000,4.000000,2.000000"]
+    expect run_round(log, a2_is_invalid, "--settled first --by placement").stdout.lines()[1]
+      == "a1,2027-01-04,1,ann,boots,4.000000,2.000000,repriced"
+  })
+}
+
+test "every report is refused if a settled day has less spent or another budget" with scenarios {
+  options = "--settled first --by {each(Rows.all).name}"
+  settled = `"ann" was settled for 2027-01-04`
+  with_settlement(() => {
+    expect run_round([a1()], no_rulings, options)
+      == refused("{settled}, with 7.000000 spent, but the log has only 4.000000")
+
+    write_file("budgets", `{"ann":{"daily":7}}`)
+    expect run_round([a1(), a2()], no_rulings, options)
+      == refused("{settled}, with a budget of 6.000000, which is now 7.000000")
+  })
+}
+
+test "a settled day may gain a late auction" with scenarios {
+  with_settlement(() => {
+    expect run_round(
+      [a1(), a2(), ann_wins("a3", 0.5, [])],
+      no_rulings,
+      "--settled first --by payment",
+    ) == ann_is_paid([0, 0.5, 0.5, 1, 0, 0.5])
+  })
+}
+
+test "a settlement may be edited, to lower what was paid or withdraw a ruling" with scenarios {
+  options = "--settled edited --by payment"
+  with_settlement(() => {
+    write_file("edited", first_settlement.replace(`"paid": 1`, `"paid": 0.25`))
+    expect run_round([], no_rulings, options) == ann_is_paid([0, 1, 1, 0.25, 0.75, 0])
+
+    write_file("edited", first_settlement.replace(`"bot"`, ""))
+    expect run_round([a1(), a2()], no_rulings, options) == ann_is_paid([0, 0, 0, 1, 0, 1])
+  })
+}
+
+test "a settlement is checked as strictly as the other input" with scenarios {
+  (from, to, message) = each(
+    (
+      `prices": 1`,
+      `prices": 6.01`,
+      "advertisers.ann.days.2027-01-04: the credit is above the budget",
+    ),
+    (`"paid": 1`, `"paid": -1`, "advertisers.ann.paid: can't be negative"),
+    (
+      `"paid": 1`,
+      `"paid": 1, "note": 0`,
+      "advertisers.ann.note: line 1: the name at column 80 isn't allowed here",
+    ),
+    (`"paid": 1`, `"paid": 1, "paid": 0`, "advertisers.ann.paid: appears twice"),
+    (`"paid": 1,`, "", "advertisers.ann.paid: is needed"),
+    (`"ann": {`, `"ann": {"paid": 0, "days": {}}, "ann": {`, "advertisers.ann: appears twice"),
+    (`["bot"]`, `["bot", "bot"]`, "rulings.fraudulent_bidders[1]: appears twice"),
+  )
+  with_settlement(() => {
+    write_file("edited", first_settlement.replace(from, to))
+    for rows in Rows.all {
+      expect run_round([], no_rulings, "--settled edited --by {rows.name}")
+        == refused("settlement at {message}")
+    }
+  })
+}
+
+test "a settlement that's missing or blank isn't taken to be empty" with scenarios {
+  with_settlement(() => {
+    expect run_round([], no_rulings, "--settled x --by payment")
+      == CommandResult { exit_code: 2, stderr: "reprice: \"x\": no such file or folder\n" }
+
+    for text in ["", `{}`] {
+      write_file("x", text)
+      expect run_round([], no_rulings, "--settled x --by payment").exit_code == 1
+    }
+  })
+}
+
+test "every report is refused if a credit would pass the limit" with scenarios {
+  most = largest_amount.text()
+  with_settlement(() => {
+    write_file(
+      "large",
+      first_settlement
+        .replace(": 7", ": {most}")
+        .replace(": 6", ": {most}")
+        .replace("1}", "{most}}"),
+    )
+    expect run_round([b1()], b1_is_invalid, "--settled large --by {each(Rows.all).name}")
+      == refused(`the credit of "ann" adds up to more than 9,223,372,036,854.775807`)
   })
 }

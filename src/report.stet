@@ -3,6 +3,7 @@ import csv
 import ../billing { Bill }
 import ../charges { Charge }
 import ../ledger { Statement }
+import ../payments { Payment }
 
 const bill_columns: List<Text> = [
   "billed", "invalid_views", "inflated_prices", "credit", "corrected",
@@ -26,6 +27,17 @@ pub fn by_day(statements: Map<Text, Statement>) -> Text {
     for day in days.keys().sorted() {
       table.write_row([advertiser, "{day}"] + bill_cells(days[day]))
     }
+  }
+
+  table.take_text()
+}
+
+// One row for each advertiser that's settled or had a placement, by name.
+pub fn by_payment(payments: Map<Text, Payment>) -> Text {
+  var table =
+    Table(["advertiser", "invalid_views", "inflated_prices", "credit", "paid", "due", "overpaid"])
+  for advertiser in payments.keys().sorted() {
+    table.write_row([advertiser] + payment_cells(payments[advertiser]))
   }
 
   table.take_text()
@@ -95,4 +107,10 @@ fn bill_cells(bill: Bill) -> List<Text> {
   [bill.billed, bill.invalid_views, bill.inflated_prices, bill.credit(), bill.corrected].map(
     amount => amount.text()
   )
+}
+
+fn payment_cells(payment: Payment) -> List<Text> {
+  credit = [payment.invalid_views, payment.inflated_prices, payment.credit()]
+  balance = [payment.paid, payment.due(), payment.overpaid()]
+  credit.map(amount => amount.text()) + balance.map(amount => amount.text())
 }
