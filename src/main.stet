@@ -1,8 +1,9 @@
 // reprice [LOG] --budgets FILE --rulings FILE [--settled FILE]
-//     [--by advertiser|day|placement|payment]
+//     [--by advertiser|day|placement|payment] [--save FILE]
 //
 // Drives the library from files. It prints nothing unless all of the input is accepted.
 import cli
+import file_changes
 import io
 import json { Json }
 import system
@@ -23,7 +24,8 @@ data Options {
   rulings: cli.File,         // the bidders, bids and views that are ruled invalid, as JSON
   settled: cli.File?,        // the settlement that the last round saved (default: an empty one)
   rows: Rows = :advertiser,  // what each row of the report is about
-}
+  save: cli.File?,           // a new file for the next settlement, which counts what's due as paid
+} where save is none or rows == :payment, "--save needs --by payment"
 
 type Rows = advertiser | day | placement | payment
 
@@ -32,7 +34,8 @@ Options is cli.Cli { log as "LOG", rows as "--by" }
 // The input could be read, but something in it is wrong.
 data Refused { message: Text }
 
-data Output { report: Text, warning: Text? }
+// Only a report of payments has a next settlement.
+data Output { report: Text, warning: Text?, next: Settlement? }
 
 fn read_json<T: Json + Owned>(label: Str, file: cli.File) -> T {
   contents = io.read(file.path())
@@ -75,6 +78,7 @@ fn run(options: Options) -> Output {
     }
   })
 
+  var next: Settlement? = none
   text = match options.rows {
     :advertiser => report.by_advertiser(round.statements())
     :day => report.by_day(round.statements())
@@ -82,12 +86,31 @@ fn run(options: Options) -> Output {
       _ = round.statements()  // Every report refuses the same input.
       placements.take_text()
     }
-    :payment => report.by_payment(round.payout().payments)
+    :payment => {
+      payout = round.payout()
+      next = payout.next
+      report.by_payment(payout.payments)
+    }
   } catch e {
     fail Refused { message: "{e}" }
   }
 
-  Output { report: text, warning: surcharges.warning() }
+  Output { report: text, warning: surcharges.warning(), next }
+}
+
+// Leaves no new file if it fails.
+fn save_settlement(path: Path, settlement: Settlement) {
+  text = settlement.to_json()
+  io.save_new(path, text) catch e {
+    // A disk can fail after the file has its name, and a later round would take it for a record of
+    // payments. A file with other contents is someone else's.
+    if e.reason is :other and file_changes.snapshot(path).bytes == text.bytes { io.remove(path) }
+    fail e
+  }
+}
+
+fn cannot_save(problem: io.Error) -> u8 {
+  io.report(3, "reprice: the settlement wasn't saved: {problem}")
 }
 
 fn main() -> u8 {
@@ -100,6 +123,13 @@ fn main() -> u8 {
 
   // A second --rulings would otherwise replace the first, and its credits would be lost.
   options = cli.read<Options>("reprice", reject_repeats: true) catch e { return cli.report(e) }
+  if options.save is some(file) {
+    is_taken = io.exists(file.path()) catch e { return cannot_save(e) }
+    if is_taken {
+      return io.report(2, "reprice: {file} is already there, and --save never replaces a file")
+    }
+  }
+
   output = run(options) catch e {
     return match e {
       Refused(refused) => io.report(1, "reprice: {system.unquoted_line(refused.message)}")
@@ -115,6 +145,11 @@ fn main() -> u8 {
 
   io.with_stdout(add => add(output.report)) catch e {
     return io.report(3, "reprice: the output is incomplete: {e}")
+  }
+
+  if options.save is some(file) {
+    next = output.next else panic("--save comes with --by payment")
+    save_settlement(file.path(), next) catch e { return cannot_save(e) }
   }
 
   0

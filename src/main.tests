@@ -1,10 +1,14 @@
 // These tests run the real main on a simulated machine that holds the demo's files.
 import csv
 import tasks
-import server/scenarios { CommandResult, run_command, start_command, write_file }
+import server/scenarios {
+  CommandResult, check_all_or_nothing, main_host, read_file, run_command, start_command, wait,
+  write_file,
+}
 import ../auction { Amount, Bid, Money, Quality, Slot, largest_amount }
 import ../model { World, busy_world }
-import ../samples { a1, a2, ann_wins, auction_of, b1, lost, won }
+import ../samples { a1, a2, ann_wins, auction_of, b1, january, lost, rulings_of, won }
+import ../settlement { SettledDay }
 
 const demo_log: Str = embed "../demo/log.jsonl"
 const demo_budgets: Str = embed "../demo/budgets.json"
@@ -671,5 +675,175 @@ test "every report is refused if a credit would pass the limit" with scenarios {
     )
     expect run_round([b1()], b1_is_invalid, "--settled large --by {each(Rows.all).name}")
       == refused(`the credit of "ann" adds up to more than 9,223,372,036,854.775807`)
+  })
+}
+
+fn saved(path: Str) -> Settlement {
+  json.decode_strict<Settlement>(read_file(path) else panic("it was saved"))
+}
+
+// Pays a round on the settlement in one file, and saves the next in another.
+fn pay(log: [Auction], rulings: Str, from: Str, to: Str) -> CommandResult {
+  run_round(log, rulings, "--settled {from} --by payment --save {to}")
+}
+
+fn pay_first_round(to: Str) -> CommandResult {
+  run_round([a1(), a2()], bot_is_fraudulent, "--by payment --save {to}")
+}
+
+test "a round that's run again on what it saved has nothing due" with scenarios {
+  with_settlement(() => {
+    expect pay_first_round("one") == ann_is_paid([0, 1, 1, 0, 1, 0])
+    expect saved("one") == saved("first")
+    expect pay([a2(), a1()], bot_is_fraudulent, "one", "again") == ann_is_paid([0, 1, 1, 1, 0, 0])
+    expect read_file("again") == read_file("one")
+  })
+}
+
+test "a third round keeps the days and rulings of the first two" with scenarios {
+  with_settlement(() => {
+    expect pay([a1(), a2()], a2_is_invalid, "first", "two") == ann_is_paid([2, 2, 4, 1, 3, 0])
+    expect saved("two").advertisers["ann"].paid == 4
+
+    expect pay([b1()], b1_is_invalid, "two", "three") == ann_is_paid([4, 2, 6, 4, 2, 0])
+    expect saved("three").advertisers["ann"].days.keys() == [january(4), january(5)]
+    expect saved("three").rulings == rulings_of(["bot"], views: [("a2", "boots"), ("b1", "boots")])
+    expect run_round([b1()], b1_is_invalid, "--settled two --by day").stdout.lines()[1..]
+      == ["ann,2027-01-05,2.000000,2.000000,0.000000,2.000000,0.000000"]
+
+    repeated = `{"fraudulent_bidders":["bot"],` + b1_is_invalid[1..]
+    expect pay([b1()], repeated, "two", "same") == ann_is_paid([4, 2, 6, 4, 2, 0])
+    expect read_file("same") == read_file("three")
+    expect pay([b1()], repeated.replace("bot", "bto"), "two", "typo")
+      == refused(`the fraudulent bidder "bto" has no bid in the log`)
+    expect read_file("typo") is none
+  })
+}
+
+test "an overpayment is saved as paid, and set against a later credit" with scenarios {
+  own_bid = `{"invalid_bids":[{"auction":"a1","ad":"boots"}]}`
+  with_settlement(() => {
+    expect pay([a1(), a2()], own_bid, "first", "over") == ann_is_paid([0, 0, 0, 1, 0, 1])
+    expect saved("over").advertisers["ann"].paid == 1
+    expect pay([b1()], b1_is_invalid, "over", "next") == ann_is_paid([2, 0, 2, 1, 1, 0])
+  })
+}
+
+test "a fraudulent bidder's kept day is saved with no credit" with scenarios {
+  with_settlement(() => {
+    _ = pay([a1(), a2()], a2_is_invalid, "first", "two")
+    expect pay([b1()], `{"fraudulent_bidders":["ann"]}`, "two", "three")
+      == ann_is_paid([0, 0, 0, 4, 0, 4])
+    expect saved("three").advertisers["ann"].days[january(4)]
+      == SettledDay { spent: 7, budget: 6, invalid_views: 0, inflated_prices: 0 }
+  })
+}
+
+test "a name is saved exactly, and not as the report shows it" with scenarios {
+  name = "=ann\n"
+  log = [a1(), a2()].map(
+    auction => json.decode<Auction>(json.encode(auction).replace(`"ann"`, json.quote(name)))
+  )
+  with_settlement(() => {
+    write_file("budgets", `{"=ann\n":{"daily":6}}`)
+    expect run_round(log, bot_is_fraudulent, "--by payment --save one").stdout.lines()[1..]
+      == [`"'=ann\u{a}","0.000000","1.000000","1.000000","0.000000","1.000000","0.000000"`]
+    expect saved("one").advertisers.keys() == [name]
+    expect pay(log, bot_is_fraudulent, "one", "two").stdout.lines()[1..]
+      == [`"'=ann\u{a}","0.000000","1.000000","1.000000","1.000000","0.000000","0.000000"`]
+  })
+}
+
+test "--save never replaces a file, and needs --by payment" with scenarios {
+  taken = CommandResult {
+    exit_code: 2,
+    stderr: "reprice: first is already there, and --save never replaces a file\n",
+  }
+
+  with_settlement(() => {
+    expect pay_first_round("first") == taken
+    expect pay([a1(), a2()], a2_is_invalid, "first", "first") == taken
+    expect read_file("first") == first_settlement
+
+    for by in ["", "--by advertiser", "--by day", "--by placement"] {
+      expect run_round([a1(), a2()], bot_is_fraudulent, "{by} --save one") == CommandResult {
+        exit_code: 2,
+        stderr: "reprice: --save needs --by payment (see --help)\n",
+      }
+    }
+
+    expect read_file("one") is none
+  })
+}
+
+test "a missing folder exits with 3" with scenarios {
+  with_settlement(() => {
+    ran = pay_first_round("gone/one")
+    expect (ran.exit_code, ran.stderr)
+      == (3, "reprice: the settlement wasn't saved: \"gone/one\": no such file or folder\n")
+    expect read_file("gone/one") is none
+  })
+}
+
+test "nothing is saved if the report's reader has gone" with scenarios {
+  with_tool(() => {
+    process = start_command("log {files} --by payment --save one")
+    process.close_output()
+    expect process.wait_for_exit(1m) == 141
+    expect read_file("one") is none
+  })
+}
+
+test "a disk that fails at any step of the save leaves no file" with scenarios {
+  with_settlement(() => {
+    var failures = 0
+    for step in 0..12 {
+      main_host().edit_disk(disk => disk.failing_changes = [step])
+      before = main_host().edit_disk(disk => disk.files.size)
+      code = pay_first_round("s{step}").exit_code
+      if code == 0 {
+        expect saved("s{step}") == saved("first")
+      } else {
+        failures += 1
+        expect code == 3
+        expect main_host().edit_disk(disk => disk.files.size) == before
+      }
+    }
+
+    expect 3 <= failures < 12
+  })
+}
+
+test "a kill or a power cut leaves the whole settlement or none" with scenarios {
+  with_tool(() => check_all_or_nothing("log {files} --by payment --save one"))
+}
+
+test "of two runs that save to one name at once, only one exits with 0" with scenarios {
+  command = "{files} --by payment --save one"
+  with_tool(() => {
+    runs = [0, 1].map(_ => start_command(command))
+    wait(1s)  // Both have now found that the name is free, and wait for the log.
+    for process in runs {
+      process.type_text(demo_log)
+      process.close_input()
+    }
+
+    expect runs.map(process => process.wait_for_exit(1m) else -1).sorted() == [0, 3]
+    expect saved("one").advertisers["ann"].paid == 3.5
+  })
+}
+
+test "a run whose disk fails doesn't remove what another run has just saved" with scenarios {
+  step = each(0..4)
+  command = "{files} --by payment --save one"
+  with_tool(() => {
+    slow = start_command(command)
+    wait(1s)
+    expect run_command(command, demo_log).exit_code == 0
+    main_host().edit_disk(disk => disk.failing_changes = [step])
+    slow.type_text(demo_log)
+    slow.close_input()
+    expect slow.wait_for_exit(1m) == 3
+    expect saved("one").advertisers["ann"].paid == 3.5
   })
 }
