@@ -1,12 +1,15 @@
 // Compares the library with a slow, plain model on generated logs. Amounts are a few millionths and
 // there are few names, so that ties, rounding and caps all come up often.
+import arrays
 import random
 import ./auction { Auction, Bid, Money, Placement, Weight }
 import ./billing { Budget }
 import ./ledger { Statement }
 import ./repricing { Correction }
+import ./rounds as settling
 import ./rulings { AdInAuction, Rulings }
 import ./samples { auction_of, january }
+import ./settlement { Settlement }
 
 type Name = ann | bob | cy | di
 type Small = Int where 0 <= it <= 12
@@ -317,8 +320,7 @@ test "there's no credit without a ruling, and none for a fraudulent bidder" (wor
   }
 }
 
-// The README has users subtract an earlier run's credit, so this is when the rest is never
-// negative.
+// This is when a later round on the same log can't leave an advertiser overpaid.
 test "later rulings never lower a credit, unless they're against the advertiser's own bids" {
   var raised = 0
   for seed in 0..2_000 {
@@ -352,4 +354,208 @@ test "later rulings never lower a credit, unless they're against the advertiser'
   }
 
   expect raised >= 100
+}
+
+// One round of payments on a world of four auctions: those that its log has, those whose rulings
+// come with it, and whether the fraudster's does.
+data Step { logged: [Bool; 4], ruled: [Bool; 4], names_fraudster: Bool, second_day_budget: Small }
+
+// A day's spending, budget, invalid views and inflated prices.
+type ModelDay = (Int, Int, Int, Int)
+
+data ModelSettlement {
+  ruled: [Bool; 4] = [false; 4],
+  fraudster: Name? = none,
+  days: Map<(Name, Int), ModelDay> = Map(),
+  paid: Map<Name, Int> = Map(),
+}
+
+// The world as a step sees it. An auction that isn't in its log has no bids.
+fn World.seen_by(self, step: Step, ruled: [Bool; 4], fraudster: Name?) -> World {
+  var seen = World { ..self, fraudster, second_day_budget: step.second_day_budget }
+  for number, edit round in seen.rounds {
+    if not step.logged[number] { round.entries.clear() }
+    if not ruled[number] {
+      for edit entry in round.entries { entry.ruled = :nothing }
+    }
+  }
+
+  seen
+}
+
+// Returns none if the advertiser had no placement on that day.
+fn World.model_day(self, name: Name, day: Int) -> ModelDay? {
+  var prices = List<Int>()
+  for round in @rounds.filter(round => round.day == day) {
+    ranked = round.ranked()
+    for at, entry in ranked {
+      if entry.name == name and entry.ran() { prices.push(logged_price(entry, ranked[at + 1..])) }
+    }
+  }
+
+  if prices.is_empty() { return none }
+  billed = @model_bill(name, day, drops_views: false, drops_bids: false)
+  without_views = @model_bill(name, day, drops_views: true, drops_bids: false)
+  corrected = @model_bill(name, day, drops_views: true, drops_bids: true)
+  (prices.sum(), @budget(name, day), billed - without_views, without_views - corrected)
+}
+
+data ModelRefusal { name: Name, day: Int }
+
+// Returns each advertiser's invalid views, inflated prices, paid, due and overpaid.
+fn ModelSettlement.run(edit self, world: World, step: Step) -> Map<Text, List<Int>> {
+  var next = copy self
+  for number, round in world.rounds {
+    if not step.logged[number] { continue }
+    if step.ruled[number] { next.ruled[number] = true }
+    if step.names_fraudster and round.entries.any(entry => world.fraudster == entry.name) {
+      next.fraudster = world.fraudster
+    }
+  }
+
+  seen = world.seen_by(step, next.ruled, next.fraudster)
+  var rows = Map<Text, List<Int>>()
+  for name in Name.all {
+    var views = 0, prices = 0, has_row = false
+    for day in 1..=3 {
+      fresh = seen.model_day(name, day)
+      is_logged = [0, 1, 2, 3].any(at => step.logged[at] and world.rounds[at].day == day)
+      if is_logged and @days.get((name, day)) is some(settled) {
+        agrees = fresh is some(now) and now.0 >= settled.0 and now.1 == settled.1
+        if not agrees { fail ModelRefusal { name, day } }
+      }
+
+      var latest = fresh else @days.get((name, day)) else continue
+      if next.fraudster == name { latest = (latest.0, latest.1, 0, 0) }
+      next.days[(name, day)] = latest
+      views += latest.2
+      prices += latest.3
+      has_row = true
+    }
+
+    if not has_row { continue }
+    paid = @paid.get(name) else 0
+    next.paid[name] = max(paid, views + prices)
+    rows[name.name] = [
+      views,
+      prices,
+      paid,
+      next.paid[name] - paid,
+      next.paid[name] - views - prices,
+    ]
+  }
+
+  self = next
+  rows
+}
+
+fn World.run_step(self, settled: Settlement, step: Step) -> settling.Payout {
+  seen = @seen_by(step, step.ruled, if step.names_fraudster { @fraudster } else { none })
+  (log, rulings) = seen.inputs()
+  var round = settling.Round.new(settled, seen.budgets_by_name(), rulings)
+  for number, auction in log {
+    if step.logged[number] { _ = round.add(auction) }
+  }
+
+  round.payout()
+}
+
+fn World.random_step(self, edit rng: random.Rng) -> Step {
+  Step {
+    logged: arrays.map([0; 4], _ => rng.below(3) > 0),
+    ruled: arrays.map([0; 4], _ => rng.below(3) == 0),
+    names_fraudster: rng.below(4) == 0,
+    second_day_budget: if rng.below(8) == 0 { rng.below(13) } else { @second_day_budget },
+  }
+}
+
+fn expect_model_days(settlement: Settlement, model: ModelSettlement) {
+  expect settlement.advertisers.values().sum(account => account.days.size) == model.days.size
+  for (name, day), expected in model.days {
+    account = settlement.advertisers[name.name]
+    found = account.days[january(day)]
+    expect account.paid.units == model.paid[name]
+    expect expected
+      == (
+        found.spent.units,
+        found.budget.units,
+        found.invalid_views.units,
+        found.inflated_prices.units,
+      )
+  }
+}
+
+test "rounds on overlapping logs match the model, and have nothing due if they're run again" {
+  var refused = 0, topped_up = 0, overpaid = 0
+  for seed in 0..4_000 {
+    world = busy_world(seed)
+    var rng = random.new(seed + 4_000), settled = Settlement.empty(), model = ModelSettlement {}
+    for _ in 0..6 {
+      step = world.random_step(edit rng)
+      rows = model.run(world, step) catch refusal {
+        refused += 1
+        expect world.run_step(settled, step) fails settling.DayConflict { advertiser, day, .. }
+          and (advertiser, day) == (refusal.name.name, january(refusal.day))
+        continue
+      }
+
+      payout = world.run_step(settled, step)
+      expect payout.payments.size == rows.size
+      for name, payment in payout.payments {
+        parts = [payment.invalid_views, payment.inflated_prices, payment.paid]
+        expect parts.map(part => part.units) + [payment.due().units, payment.overpaid().units]
+          == rows[name]
+        if payment.paid > 0 and payment.due() > 0 { topped_up += 1 }
+        if payment.overpaid() > 0 { overpaid += 1 }
+      }
+
+      settled = payout.next
+      expect_model_days(settled, model)
+
+      again = world.run_step(settled, step)
+      expect again.next == settled and again.payments.all((_, payment) => payment.due() == 0)
+    }
+  }
+
+  expect refused >= 100 and topped_up >= 100 and overpaid >= 100
+}
+
+test "rounds on one log end with the same credits as one run with all their rulings" (
+  world: World,
+  rounds_by_ruling: List<Few>,
+) {
+  expect_rounds_match_one_run(world, rounds_by_ruling)
+}
+
+test "so do rounds on a busy log" {
+  for seed in 0..1_000 {
+    var rng = random.new(seed + 2_000)
+    expect_rounds_match_one_run(busy_world(seed), List.filled_by(30, _ => 1 + rng.below(3)))
+  }
+}
+
+// Deals the rulings out to three rounds. Those that the list doesn't reach go to the first.
+fn expect_rounds_match_one_run(world: World, rounds_by_ruling: [Few]) {
+  (log, all) = world.inputs()
+  var dealt = List.filled(3, Rulings {}), left = copy rounds_by_ruling
+  for name in all.fraudulent_bidders { dealt[(left.pop() else 1) - 1].fraudulent_bidders.add(name) }
+  for bid in all.invalid_bids { dealt[(left.pop() else 1) - 1].invalid_bids.add(bid) }
+  for view in all.invalid_views { dealt[(left.pop() else 1) - 1].invalid_views.add(view) }
+
+  var settled = Settlement.empty(), credits = Map<Text, (Money, Money)>()
+  for rulings in dealt {
+    var round = settling.Round.new(settled, world.budgets_by_name(), rulings)
+    for auction in log { _ = round.add(auction) }
+    payout = round.payout()
+    settled = payout.next
+    for name, payment in payout.payments {
+      credits[name] = (payment.invalid_views, payment.inflated_prices)
+    }
+  }
+
+  statements = world.correct(log, all)
+  expect settled.rulings == all and credits.size == statements.size
+  for name, statement in statements {
+    expect credits[name] == (statement.total.invalid_views, statement.total.inflated_prices)
+  }
 }
