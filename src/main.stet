@@ -78,24 +78,21 @@ fn run(options: Options) -> Output {
     }
   })
 
-  var next: Settlement? = none
-  text = match options.rows {
-    :advertiser => report.by_advertiser(round.statements())
-    :day => report.by_day(round.statements())
-    :placement => {
-      _ = round.statements()  // Every report refuses the same input.
-      placements.take_text()
-    }
-    :payment => {
-      payout = round.payout()
-      next = payout.next
-      report.by_payment(payout.payments)
-    }
-  } catch e {
-    fail Refused { message: "{e}" }
+  warning = surcharges.warning()
+  if options.rows == :payment {
+    payout = round.payout() catch e { fail Refused { message: "{e}" } }
+    return Output { report: report.by_payment(payout.payments), warning, next: payout.next }
   }
 
-  Output { report: text, warning: surcharges.warning(), next }
+  statements = round.statements() catch e { fail Refused { message: "{e}" } }
+  text = match options.rows {
+    :advertiser => report.by_advertiser(statements)
+    :day => report.by_day(statements)
+    :placement => placements.take_text()
+    :payment => never
+  }
+
+  Output { report: text, warning, next: none }
 }
 
 // Leaves no new file if it fails.
