@@ -26,7 +26,7 @@ pub Settlement is Json { is_saved = true }
 // The settlement that a first round begins with.
 pub fn Settlement.empty() -> Settlement { Settlement { rulings: Rulings {}, advertisers: Map() } }
 
-// The text of a settlement's file. It's sorted, so equal settlements have the same text.
+// The settlement as one line of JSON. It's sorted, so equal settlements have the same text.
 pub fn Settlement.to_json(self) -> Text {
   var advertisers = Map<Text, Account>()
   for name in @advertisers.keys().sorted() {
@@ -35,5 +35,5 @@ pub fn Settlement.to_json(self) -> Text {
     advertisers[name] = Account { paid: account.paid, days }
   }
 
-  "{json.pretty(json.encode(Settlement { rulings: @rulings.sorted(), advertisers }))}\n"
+  json.encode(Settlement { rulings: @rulings.sorted(), advertisers })
 }

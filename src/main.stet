@@ -97,7 +97,7 @@ fn run(options: Options) -> Output {
 
 // Leaves no new file if it fails.
 fn save_settlement(path: Path, settlement: Settlement) {
-  text = settlement.to_json()
+  text = "{json.pretty(settlement.to_json())}\n"
   io.save_new(path, text) catch e {
     // A disk can fail after the file has its name, and a later round would take it for a record of
     // payments. A file with other contents is someone else's.
