@@ -19,8 +19,16 @@ pub spec fn has_placement(log: [Auction], advertiser: Text, day: time.Date) -> B
   }
 }
 
+pub spec fn has_any_placement(log: [Auction], advertiser: Text) -> Bool {
+  any auction in log { has_placement(log, advertiser, auction.day) }
+}
+
 pub spec fn has_auction(log: [Auction], id: Text) -> Bool {
   any auction in log { auction.id == id }
+}
+
+pub spec fn has_day(log: [Auction], day: time.Date) -> Bool {
+  any auction in log { auction.day == day }
 }
 
 // What an auction's placements were charged at the time.

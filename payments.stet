@@ -14,10 +14,19 @@ pub type Payment {
 
 pub fn Payment.credit(self) -> Amount { @invalid_views + @inflated_prices }
 
-pub fn Payment.due(self) -> Amount { max(@credit() - @paid, 0) }
+pub fn Payment.due(self) -> Amount {
+  // Paying this brings the total paid up to the credit, and never past it.
+  claim if @paid < @credit() { @paid + result == @credit() } else { result == 0 }
+
+  max(@credit() - @paid, 0)
+}
 
 // This isn't taken back, but later credits are set against it.
-pub fn Payment.overpaid(self) -> Amount { max(@paid - @credit(), 0) }
+pub fn Payment.overpaid(self) -> Amount {
+  claim @paid + @due() - result == @credit()
+
+  max(@paid - @credit(), 0)
+}
 
 pub data CreditTooLarge { advertiser: Text }
 
@@ -27,7 +36,16 @@ CreditTooLarge is Shown {
   }
 }
 
+pub spec fn Payment.covers(self, account: Account) -> Bool {
+  @invalid_views.units == account.invalid_views()
+    and @inflated_prices.units == account.inflated_prices()
+}
+
 pub fn payment_for(advertiser: Text, account: Account) -> Payment fails CreditTooLarge {
+  claim fails == (account.credit() > largest_amount.units)
+  claim if succeeds { result.covers(account) and result.paid == account.paid }
+  claim if fails CreditTooLarge(named) { named.advertiser == advertiser }
+
   var payment = Payment { invalid_views: 0, inflated_prices: 0, paid: account.paid }
   for _, day in account.days {
     if day.invalid_views + day.inflated_prices > largest_amount - payment.credit() {

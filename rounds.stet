@@ -10,20 +10,27 @@ pub module
 must not panic
 
 import time
-import ./auction { Amount, Auction }
+import ./auction { Amount, Auction, largest_amount }
 import ./billing { Bill, Budget }
-import ./charges { Charge }
-import ./ledger { NoBudget, Statement }
+import ./charges { Charge, are_charges_for }
+import ./ledger {
+  NoBudget, Statement, are_statements_for, charges_of, corrected_cost, has_budget, is_bill_for,
+  logged_cost, valid_cost,
+}
+import ./log_facts { has_any_placement, has_day, has_placement, is_unmatched }
 import ./payments { CreditTooLarge, Payment, payment_for }
 import ./repricing { BadLog, Correction, UnmatchedRuling }
-import ./rulings { Rulings }
+import ./rulings { Ruling, Rulings }
 import ./settlement { Account, SettledDay, Settlement }
+
+part proofs/rounds
 
 pub type Round {
   pub readonly settled: Settlement,
   pub readonly correction: Correction,
   days: Set<time.Date> = Set(),  // Those with any auction, even one in which no ad was shown.
 }
+  claim every day: time.Date { @days.has(day) == has_day(@correction.log, day) }
 
 // There's a payment for each advertiser that was settled or had a placement. `next` counts what's
 // due as paid.
@@ -49,17 +56,118 @@ DayConflict is Shown {
   }
 }
 
+// Whether the log has this settled day without the advertiser's placements, at another budget or
+// with less spent.
+pub spec fn Round.has_conflict(self, advertiser: Text, day: time.Date) -> Bool {
+  settled = @settled.day(advertiser, day) else return false
+
+  has_day(@correction.log, day)
+    and not (has_placement(@correction.log, advertiser, day)
+      and @correction.budgets.get(advertiser)?.on(day) == settled.budget
+      and logged_cost(charges_of(@correction.ledger.charges, advertiser, day))
+        >= settled.spent.units)
+}
+
+pub spec fn Round.is_first_conflict(self, named: DayConflict) -> Bool {
+  @has_conflict(named.advertiser, named.day) and every advertiser: Text, day: time.Date {
+    if advertiser < named.advertiser or (advertiser == named.advertiser and day < named.day) {
+      not @has_conflict(advertiser, day)
+    }
+  }
+}
+
+// Whether these are all of the advertiser's days after the round. Those in the log are fresh, and
+// the others are kept, but with no credit for a fraudulent bidder.
+pub spec fn Round.are_next_days(self, days: Map<time.Date, SettledDay>, advertiser: Text) -> Bool {
+  every day: time.Date { @is_next_day(days.get(day), advertiser, day) }
+}
+
+pub spec fn Round.is_next_day(self, next: SettledDay?, advertiser: Text, day: time.Date) -> Bool {
+  if has_placement(@correction.log, advertiser, day) {
+    return next is some(fresh) and @is_fresh_day(fresh, advertiser, day)
+  }
+
+  kept = @settled.day(advertiser, day) else return next is none
+  if not @correction.rulings.fraudulent_bidders.has(advertiser) { return next == kept }
+
+  next is some(cleared)
+    and cleared.spent == kept.spent
+    and cleared.budget == kept.budget
+    and cleared.invalid_views == 0
+    and cleared.inflated_prices == 0
+}
+
+pub spec fn Round.is_fresh_day(self, fresh: SettledDay, advertiser: Text, day: time.Date) -> Bool {
+  charges = charges_of(@correction.ledger.charges, advertiser, day)
+  cap = fresh.budget.units
+  forgiven = max(logged_cost(charges) - cap, 0)
+
+  @correction.budgets.get(advertiser)?.on(day) == fresh.budget
+    and fresh.spent.units == logged_cost(charges)
+    and fresh.invalid_views.units == max(logged_cost(charges) - valid_cost(charges) - forgiven, 0)
+    and fresh.invalid_views.units + fresh.inflated_prices.units
+      == min(logged_cost(charges), cap) - min(corrected_cost(charges), cap)
+}
+
+// Whether the advertiser has the right payment, and the account that it leaves.
+pub spec fn Round.is_paid_in(
+  self,
+  payments: Map<Text, Payment>,
+  accounts: Map<Text, Account>,
+  advertiser: Text,
+) -> Bool {
+  payments.get(advertiser) is some(payment)
+    and accounts.get(advertiser) is some(next)
+    and @are_next_days(next.days, advertiser)
+    and payment.covers(next)
+    and payment.paid == @settled.paid(advertiser)
+    and next.paid.units == payment.paid.units + payment.due().units
+}
+
+pub spec fn Round.is_payout(self, payout: Payout) -> Bool {
+  identical(payout.next.rulings, @correction.rulings) and every advertiser: Text {
+    if @settled.advertisers.has(advertiser) or has_any_placement(@correction.log, advertiser) {
+      @is_paid_in(payout.payments, payout.next.advertisers, advertiser)
+    } else {
+      not payout.payments.has(advertiser) and not payout.next.advertisers.has(advertiser)
+    }
+  }
+}
+
 pub fn Round.new(
   take settled: Settlement,
   take budgets: Map<Text, Budget>,
   take rulings: Rulings,
 ) -> Round {
+  claim identical(result.settled, old settled) and identical(result.correction.budgets, old budgets)
+  claim result.correction.log.is_empty() and result.correction.ledger.charges.is_empty()
+
+  // The settlement's rulings apply too, and only the others have to match the log.
+  claim every ruling: Ruling {
+    is_given = (old rulings).has(ruling)
+    is_settled = (old settled).rulings.has(ruling)
+
+    result.correction.rulings.has(ruling) == (is_given or is_settled)
+      and result.correction.new_rulings.has(ruling) == (is_given and not is_settled)
+  }
+
   correction = Correction.new(budgets, rulings, earlier: settled.rulings)
   Round { settled, correction }
 }
 
 // Corrects an auction's placements under all of the rulings, as `Correction.add` does.
 pub fn Round.add(edit self, auction: Auction) -> List<Charge> fails BadLog {
+  claim identical(@settled, old @settled)
+    and identical(@correction.budgets, old @correction.budgets)
+    and identical(@correction.rulings, old @correction.rulings)
+    and identical(@correction.new_rulings, old @correction.new_rulings)
+  claim if succeeds {
+    @correction.log == old @correction.log + [auction]
+      and @correction.ledger.charges == old @correction.ledger.charges + result
+  } else {
+    identical(self, old self)
+  }
+
   charges = @correction.add(auction)
   @days.add(auction.day)
   charges
@@ -68,6 +176,15 @@ pub fn Round.add(edit self, auction: Auction) -> List<Charge> fails BadLog {
 // Returns the statements for this log alone. It refuses whatever `payout` does.
 pub fn Round.statements(self) -> Map<Text, Statement>
     fails UnmatchedRuling | NoBudget | DayConflict | CreditTooLarge {
+  claim if succeeds { @are_statements(result) }
+
+  // No day is accepted with a conflict, and the first that has one is named.
+  claim if succeeds {
+    every advertiser: Text, day: time.Date { not @has_conflict(advertiser, day) }
+  }
+
+  claim if fails DayConflict(named) { @is_first_conflict(named) }
+
   statements = @correction.statements()
   if @first_conflict(statements) is some(conflict) { fail conflict }
 
@@ -82,12 +199,33 @@ pub fn Round.statements(self) -> Map<Text, Statement>
 // Call this once the whole log is in.
 pub fn Round.payout(self) -> Payout
     fails UnmatchedRuling | NoBudget | DayConflict | CreditTooLarge {
+  claim if succeeds { @is_payout(result) }
+  claim if succeeds {
+    every advertiser: Text, day: time.Date { not @has_conflict(advertiser, day) }
+  }
+
+  claim if fails DayConflict(named) { @is_first_conflict(named) }
+
   statements = @statements()
   var advertisers = Set.of(@settled.advertisers.keys())
   advertisers.extend(statements.keys())
 
+  prove every name: Text {
+    statements.has(name) == has_any_placement(@correction.log, name)
+  } by {
+    statements_follow_placements(self, statements, name)
+  }
+
   var payments = Map<Text, Payment>(), accounts = Map<Text, Account>()
   for advertiser in advertisers {
+    invariant every name: Text {
+      if advertisers.has(name) and not _rest.has(name) {
+        @is_paid_in(payments, accounts, name)
+      } else {
+        not payments.has(name) and not accounts.has(name)
+      }
+    }
+
     var account = @corrected_account(advertiser, statements)
     payment = payment_for(advertiser, account)
     account.paid += payment.due()
@@ -101,13 +239,45 @@ pub fn Round.payout(self) -> Payout
 // A day in the log replaces the settled one, so if only part of it were given, its cap could
 // forgive less, and that spending would be refunded.
 fn Round.first_conflict(self, statements: Map<Text, Statement>) -> DayConflict? {
-  for advertiser in @settled.advertisers.keys().sorted() {
-    days = @settled.advertisers[advertiser].days
-    for day in days.keys().sorted() {
-      if not @days.has(day) { continue }
-      bill = statements.get(advertiser)?.days.get(day)
-        else return DayConflict { advertiser, day, reason: :no_placement }
-      if conflict_between(days[day], @fresh_day(advertiser, day, bill)) is some(reason) {
+  proved require @are_statements(statements)
+
+  claim match result {
+    some(named) => @is_first_conflict(named)
+    none => every advertiser: Text, day: time.Date { not @has_conflict(advertiser, day) }
+  }
+
+  advertisers = @settled.advertisers.keys().sorted()
+  prove every name: Text { advertisers.has(name) == @settled.advertisers.has(name) }
+  for done, advertiser in advertisers {
+    invariant every name in advertisers[..done] {
+      every day: time.Date { not @has_conflict(name, day) }
+    }
+
+    days = @settled.advertisers[advertiser].days.keys().sorted()
+    prove every date: time.Date {
+      days.has(date) == (@settled.day(advertiser, date) is not none)
+    }
+
+    for at, day in days {
+      invariant every earlier in days[..at] { not @has_conflict(advertiser, earlier) }
+
+      if @conflict_on(advertiser, day, statements) is some(reason) {
+        prove every name in advertisers {
+          if name < advertiser { advertisers[..done].has(name) }
+        }
+
+        prove every date in days {
+          if date < day { days[..at].has(date) }
+        }
+
+        prove every name: Text, date: time.Date {
+          if name < advertiser { not @has_conflict(name, date) }
+        }
+
+        prove every date: time.Date {
+          if date < day { not @has_conflict(advertiser, date) }
+        }
+
         return DayConflict { advertiser, day, reason }
       }
     }
@@ -116,15 +286,33 @@ fn Round.first_conflict(self, statements: Map<Text, Statement>) -> DayConflict? 
   none
 }
 
-// More may have been spent, since auctions can arrive late.
-fn conflict_between(settled: SettledDay, fresh: SettledDay) -> Conflict? {
+fn Round.conflict_on(
+  self,
+  advertiser: Text,
+  day: time.Date,
+  statements: Map<Text, Statement>,
+) -> Conflict? {
+  proved require @are_statements(statements)
+
+  claim (result is not none) == @has_conflict(advertiser, day)
+
+  if not @days.has(day) { return none }
+  settled = try @settled.advertisers.get(advertiser)?.days.get(day)
+  bill = statements.get(advertiser)?.days.get(day) else return :no_placement
+  fresh = @fresh_day(advertiser, day, bill)
   if fresh.budget != settled.budget { return :other_budget(settled.budget, fresh.budget) }
+
+  // More may have been spent, since auctions can arrive late.
   if fresh.spent < settled.spent { return :less_spent(settled.spent, fresh.spent) }
   none
 }
 
 // The advertiser's days after this round, with what it had been paid before it.
 fn Round.corrected_account(self, advertiser: Text, statements: Map<Text, Statement>) -> Account {
+  proved require @are_statements(statements)
+
+  claim result.paid == @settled.paid(advertiser) and @are_next_days(result.days, advertiser)
+
   var account = @settled.advertisers.get(advertiser) else Account { paid: 0, days: Map() }
   if @correction.rulings.fraudulent_bidders.has(advertiser) {
     for _, edit kept in account.days {
@@ -132,14 +320,35 @@ fn Round.corrected_account(self, advertiser: Text, statements: Map<Text, Stateme
     }
   }
 
+  prove every day: time.Date {
+    has_placement(@correction.log, advertiser, day)
+      or @is_next_day(account.days.get(day), advertiser, day)
+  }
+
   if statements.get(advertiser) is some(statement) {
-    for day, bill in statement.days { account.days[day] = @fresh_day(advertiser, day, bill) }
+    spec kept_days = account.days
+    for day, bill in statement.days {
+      invariant every date: time.Date {
+        if statement.days.has(date) and not _rest.has(date) {
+          account.days.get(date) is some(fresh) and @is_fresh_day(fresh, advertiser, date)
+        } else {
+          account.days.get(date) == kept_days.get(date)
+        }
+      }
+
+      account.days[day] = @fresh_day(advertiser, day, bill)
+    }
   }
 
   account
 }
 
 fn Round.fresh_day(self, advertiser: Text, day: time.Date, bill: Bill) -> SettledDay {
+  proved require @correction.budgets.get(advertiser)?.on(day) is some(cap)
+    and is_bill_for(bill, charges_of(@correction.ledger.charges, advertiser, day), cap)
+
+  claim @is_fresh_day(result, advertiser, day)
+
   SettledDay {
     spent: @correction.ledger.spent(advertiser, day),
     budget: @correction.budgets.get(advertiser)?.on(day) else never,

@@ -23,6 +23,24 @@ pub data Settlement { rulings: Rulings, advertisers: Map<Text, Account> }
 
 pub Settlement is Json { is_saved = true }
 
+pub spec fn Account.invalid_views(self) -> Int {
+  @days.values().sum(day => day.invalid_views.units)
+}
+
+pub spec fn Account.inflated_prices(self) -> Int {
+  @days.values().sum(day => day.inflated_prices.units)
+}
+
+pub spec fn Account.credit(self) -> Int { @invalid_views() + @inflated_prices() }
+
+pub spec fn Settlement.paid(self, advertiser: Text) -> Amount {
+  @advertisers.get(advertiser)?.paid else 0
+}
+
+pub spec fn Settlement.day(self, advertiser: Text, day: time.Date) -> SettledDay? {
+  (try @advertisers.get(advertiser)).days.get(day)
+}
+
 // The settlement that a first round begins with.
 pub fn Settlement.empty() -> Settlement { Settlement { rulings: Rulings {}, advertisers: Map() } }
 
