@@ -200,6 +200,49 @@ pub fn Round.statements(self) -> Map<Text, Statement>
 pub fn Round.payout(self) -> Payout
     fails UnmatchedRuling | NoBudget | DayConflict | CreditTooLarge {
   claim if succeeds { @is_payout(result) }
+
+  // What's been paid never falls, and only rises to meet the credit.
+  claim if succeeds {
+    every advertiser: Text { result.next.paid(advertiser) >= @settled.paid(advertiser) }
+  }
+
+  claim if succeeds {
+    every advertiser, payment in result.payments {
+      payment.due() == 0
+        or @settled.paid(advertiser).units + payment.due().units
+          <= result.next.advertisers[advertiser].credit()
+    }
+  }
+
+  // A fraudulent bidder has no credit on any day, kept or fresh.
+  claim if succeeds {
+    every advertiser, account in result.next.advertisers {
+      if @correction.rulings.fraudulent_bidders.has(advertiser) { account.has_no_credit() }
+    }
+  }
+
+  // It's refused only for a fault that the input has.
+  claim if fails UnmatchedRuling { ruling } {
+    is_unmatched(ruling, @correction.new_rulings, @correction.log)
+  }
+
+  claim if fails NoBudget { advertiser, day } {
+    has_placement(@correction.log, advertiser, day)
+      and not has_budget(@correction.budgets, advertiser, day)
+  }
+
+  claim if fails CreditTooLarge { advertiser } {
+    any account: Account {
+      @are_next_days(account.days, advertiser) and account.credit() > largest_amount.units
+    }
+  }
+
+  claim if succeeds {
+    every ruling: Ruling {
+      not is_unmatched(ruling, @correction.new_rulings, @correction.log)
+    }
+  }
+
   claim if succeeds {
     every advertiser: Text, day: time.Date { not @has_conflict(advertiser, day) }
   }
@@ -312,6 +355,7 @@ fn Round.corrected_account(self, advertiser: Text, statements: Map<Text, Stateme
   proved require @are_statements(statements)
 
   claim result.paid == @settled.paid(advertiser) and @are_next_days(result.days, advertiser)
+  claim if @correction.rulings.fraudulent_bidders.has(advertiser) { result.has_no_credit() }
 
   var account = @settled.advertisers.get(advertiser) else Account { paid: 0, days: Map() }
   if @correction.rulings.fraudulent_bidders.has(advertiser) {

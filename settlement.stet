@@ -33,6 +33,10 @@ pub spec fn Account.inflated_prices(self) -> Int {
 
 pub spec fn Account.credit(self) -> Int { @invalid_views() + @inflated_prices() }
 
+pub spec fn Account.has_no_credit(self) -> Bool {
+  every _, day in @days { day.invalid_views == 0 and day.inflated_prices == 0 }
+}
+
 pub spec fn Settlement.paid(self, advertiser: Text) -> Amount {
   @advertisers.get(advertiser)?.paid else 0
 }

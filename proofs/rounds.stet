@@ -3,6 +3,11 @@ part of rounds
 
 spec fn Round.are_statements(self, statements: Map<Text, Statement>) -> Bool {
   are_statements_for(statements, @correction.ledger.charges, @correction.budgets)
+    and (every advertiser, statement in statements {
+      if @correction.rulings.fraudulent_bidders.has(advertiser) {
+        every _, bill in statement.days { bill.invalid_views == 0 and bill.inflated_prices == 0 }
+      }
+    })
     and every advertiser: Text, day: time.Date {
       (statements.get(advertiser) is some(statement) and statement.days.has(day))
         == has_placement(@correction.log, advertiser, day)
