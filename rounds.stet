@@ -12,7 +12,7 @@ must not panic
 import time
 import ./auction { Amount, Auction, largest_amount }
 import ./billing { Bill, Budget }
-import ./charges { Charge, are_charges_for }
+import ./charges { Charge, are_charges_for, are_charges_for_log }
 import ./ledger {
   NoBudget, Statement, are_statements_for, charges_of, corrected_cost, has_budget, is_bill_for,
   logged_cost, valid_cost,
@@ -20,7 +20,7 @@ import ./ledger {
 import ./log_facts { has_any_placement, has_day, has_placement, is_unmatched }
 import ./payments { CreditTooLarge, Payment, payment_for }
 import ./repricing { BadLog, Correction, UnmatchedRuling }
-import ./rulings { Ruling, Rulings }
+import ./rulings { AdInAuction, Ruling, Rulings }
 import ./settlement { Account, SettledDay, Settlement }
 
 part proofs/rounds
@@ -398,5 +398,50 @@ fn Round.fresh_day(self, advertiser: Text, day: time.Date, bill: Bill) -> Settle
     budget: @correction.budgets.get(advertiser)?.on(day) else never,
     invalid_views: bill.invalid_views,
     inflated_prices: bill.inflated_prices,
+  }
+}
+
+// Whether two rounds have the same log and budgets, and end up with the same rulings.
+pub spec fn Round.corrects_like(self, other: Round) -> Bool {
+  @correction.log == other.correction.log
+    and @correction.budgets == other.correction.budgets
+    and every ruling: Ruling {
+      @correction.rulings.has(ruling) == other.correction.rulings.has(ruling)
+    }
+}
+
+// A round that's run again on the settlement that it made has nothing due.
+pub proof fn nothing_is_due_twice(first: Round, paid: Payout, second: Round, again: Payout) {
+  require first.is_payout(paid), second.is_payout(again)
+  require second.settled == paid.next, second.corrects_like(first)
+
+  claim every advertiser, payment in again.payments { payment.due() == 0 } by {
+    second_run_repeats_days(first, paid, second, again, advertiser)
+    same_days_same_credit(again.next.advertisers[advertiser], paid.next.advertisers[advertiser])
+  }
+}
+
+// Whether all that the settlement holds came from this log.
+pub spec fn is_from_log(settlement: Settlement, log: [Auction]) -> Bool {
+  every advertiser: Text, day: time.Date {
+    settlement.day(advertiser, day) is none or has_placement(log, advertiser, day)
+  }
+}
+
+// After any number of rounds on one log, the last gives the same credits as a single round with all
+// of their rulings. The first claim carries the condition on from each round to the next.
+pub proof fn rounds_end_like_one_run(last: Round, by_rounds: Payout, only: Round, at_once: Payout) {
+  require last.is_payout(by_rounds), is_from_log(last.settled, last.correction.log)
+  require only.is_payout(at_once), only.settled.advertisers.is_empty(), only.corrects_like(last)
+
+  claim is_from_log(by_rounds.next, last.correction.log)
+  claim every advertiser, payment in by_rounds.payments {
+    payment.invalid_views == (at_once.payments.get(advertiser)?.invalid_views else 0)
+      and payment.inflated_prices == (at_once.payments.get(advertiser)?.inflated_prices else 0)
+  } by {
+    fresh_days_agree(only, last, advertiser)
+    if at_once.next.advertisers.get(advertiser) is some(account) {
+      same_days_same_credit(by_rounds.next.advertisers[advertiser], account)
+    }
   }
 }

@@ -23,3 +23,89 @@ proof fn statements_follow_placements(round: Round, statements: Map<Text, Statem
     prove has_placement(round.correction.log, name, statement.days.keys()[0])
   }
 }
+
+proof fn second_run_repeats_days(
+  first: Round,
+  paid: Payout,
+  second: Round,
+  again: Payout,
+  name: Text,
+) {
+  require first.is_payout(paid), second.is_payout(again), again.payments.has(name)
+  require second.settled == paid.next, second.corrects_like(first)
+
+  claim paid.next.advertisers.has(name)
+  claim every day: time.Date { again.next.day(name, day) == paid.next.day(name, day) }
+
+  fresh_days_agree(second, first, name)
+}
+
+proof fn fresh_days_agree(a: Round, b: Round, name: Text) {
+  require a.corrects_like(b)
+
+  claim a.correction.rulings.fraudulent_bidders.has(name)
+    == b.correction.rulings.fraudulent_bidders.has(name)
+  claim every day: time.Date, ours: SettledDay, theirs: SettledDay {
+    if a.is_fresh_day(ours, name, day) and b.is_fresh_day(theirs, name, day) { ours == theirs }
+  }
+
+  prove a.correction.rulings.has(:bidder(name)) == b.correction.rulings.has(:bidder(name))
+
+  same_log_same_charges(
+    a.correction.ledger.charges, b.correction.ledger.charges, a.correction.log,
+    a.correction.rulings, b.correction.rulings,
+  )
+}
+
+proof fn same_days_same_credit(a: Account, b: Account) {
+  require every day: time.Date { a.days.get(day) == b.days.get(day) }
+
+  claim a.invalid_views() == b.invalid_views() and a.inflated_prices() == b.inflated_prices()
+
+  permutation_of_equal_maps(a.days, b.days)
+}
+
+proof fn same_log_same_charges(
+  a: [Charge],
+  b: [Charge],
+  log: [Auction],
+  ours: Rulings,
+  theirs: Rulings,
+) {
+  require are_charges_for_log(a, log, ours), are_charges_for_log(b, log, theirs)
+  require every ruling: Ruling { ours.has(ruling) == theirs.has(ruling) }
+
+  claim a == b
+
+  last = log.last() else return
+  count = last.bids.filter(bid => bid.placement is not none).size
+  same_log_same_charges(a[..a.size - count], b[..b.size - count], log[..log.size - 1], ours, theirs)
+  same_auction_same_charges(a[a.size - count..], b[b.size - count..], last, ours, theirs)
+}
+
+proof fn same_auction_same_charges(
+  a: [Charge],
+  b: [Charge],
+  auction: Auction,
+  ours: Rulings,
+  theirs: Rulings,
+) {
+  require are_charges_for(a, auction, ours), are_charges_for(b, auction, theirs)
+  require every ruling: Ruling { ours.has(ruling) == theirs.has(ruling) }
+
+  claim a == b
+
+  prove every bid in auction.bids {
+    ours.is_invalid_bid(auction.id, bid) == theirs.is_invalid_bid(auction.id, bid)
+      and ours.is_invalid_view(auction.id, bid) == theirs.is_invalid_view(auction.id, bid)
+  } by {
+    named = AdInAuction { auction: auction.id, ad: bid.ad }
+    prove ours.has(:bidder(bid.advertiser)) == theirs.has(:bidder(bid.advertiser))
+    prove ours.has(:bid(named)) == theirs.has(:bid(named))
+    prove ours.has(:view(named)) == theirs.has(:view(named))
+  }
+
+  prove auction.bids.filter(bid => not ours.is_invalid_bid(auction.id, bid))
+    == auction.bids.filter(bid => not theirs.is_invalid_bid(auction.id, bid))
+  prove every at, charge in a { charge == b[at] }
+}
