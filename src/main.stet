@@ -118,6 +118,13 @@ fn main() -> u8 {
 
   claim never uses Stdout except [io.with_stdout, cli.read, cli.report]
 
+  // Nothing is saved until the whole report has been printed, and then only what that round made.
+  claim before save_settlement(_, next) {
+    io.with_stdout returned _ and last run returned output and output.next == next
+  }
+
+  claim never uses files except [files.read, save_settlement]
+
   // A second --rulings would otherwise replace the first, and its credits would be lost.
   options = cli.read<Options>("reprice", reject_repeats: true) catch e { return cli.report(e) }
   if options.save is some(file) {
