@@ -31,6 +31,31 @@ grep -qx 'ann,740.000000,20.000000,540.000000,560.000000,180.000000' out
 test "$(grep -c ',repriced$' out)" = 180000
 test "$(grep -c ',invalid_view$' out)" = 20000
 
+# Three rounds that overlap pay the same 560 between them. The first knows only of the bots, which
+# is 27 on each of its 15 days. The second adds the invalid views of the last 10 days, and the third
+# those of the whole log.
+sed 's/,"invalid_views".*/}/' rulings > bots
+sed 's/{"auction":"a[0-9]\{1,5\}","ad":"boots"},//g' rulings > later
+head -n 150000 log | "$PROGRAM" --budgets budgets --rulings bots --by payment --save one > out
+grep -qx 'ann,0.000000,405.000000,405.000000,0.000000,405.000000,0.000000' out
+tail -n 100000 log |
+  "$PROGRAM" --budgets budgets --rulings later --settled one --by payment --save two > out
+grep -qx 'ann,10.000000,540.000000,550.000000,405.000000,145.000000,0.000000' out
+"$PROGRAM" log --budgets budgets --rulings rulings --settled two --by payment > out
+grep -qx 'ann,20.000000,540.000000,560.000000,550.000000,10.000000,0.000000' out
+
+# With an advertiser for each auction, the settlement has 200,000 of them, and none is paid twice.
+awk -F ann '{ print $1 "ann" NR $2 }' log > many
+awk 'BEGIN {
+  for (i = 1; i <= 200000; i++) printf "%s\"ann%d\":{\"daily\":1}", (i > 1 ? "," : "{"), i
+  print "}"
+}' > budgets
+"$PROGRAM" many --budgets budgets --rulings bots --by payment --save all > out
+test "$(grep -c ',0.003000,0.000000,0.003000,0.000000$' out)" = 200000
+"$PROGRAM" many --budgets budgets --rulings bots --settled all --by payment --save again > out
+test "$(grep -c ',0.003000,0.003000,0.000000,0.000000$' out)" = 200000
+cmp all again
+
 # A fee of 5% in every price is warned of, and isn't refunded as inflation. Each day's views now cost
 # 42, the valid ones 37.80, and at their corrected prices 10.80.
 echo '{"ann":{"daily":100}}' > budgets
