@@ -20,7 +20,7 @@ prints
 
 Ann's two views cost 5.50, which her budget capped at 5. A losing bid by `scam` had pushed one up by 2.50. The other was invalid and cost 1.50, but the cap had already forgiven 0.50, so she gets 1 back for it.
 
-`--by day` shows each day's bill, and `--by placement` each price before caps. The command exits with 1 if it refuses the input, with 2 for a wrong option or a file that it can't read, with 3 if output was lost, and with 141 if its reader closes the pipe.
+`--by day` shows each day's bill, and `--by placement` each price before caps. The command exits with 1 if it refuses the input, with 2 for a wrong option or a file that it can't read, with 3 if output was lost or a settlement couldn't be saved, and with 141 if its reader closes the pipe.
 
 If any placement has a surcharge, whether or not a ruling touches it, the command writes one line to standard error before the report, and still exits with 0:
 
@@ -38,9 +38,57 @@ Amounts are for one view, in one currency. Amounts and weights are exact, with u
 
 - **Give it whole days.** It can't tell that auctions are missing, and without them it may refund what a cap had forgiven.
 - **It assumes that the real auctions used this price rule.** The rule skips an advertiser's own bids, bids below the placement's minimum and bids that scored higher. If the real auctions counted other rivals, credits can be wrong. The warning is a sign of that, though its absence is no proof.
-- **A credit is measured from the original bill.** If more rulings arrive later, run it with all of them in one file, and subtract what you've already paid. Subtract the whole credit, since money can move between its two parts. The difference can be negative if a new ruling is against the advertiser or one of its own bids.
+- **A credit is measured from the original bill.** If more rulings may arrive later, pay in rounds, as below.
 
 A million auctions of eight bids each (780 MB) take about 5 seconds and 100 MB. `--by placement` also holds its whole report in memory. An auction's time grows with its bids times its placements, so one with 40,000 of each takes about 7 seconds.
+
+## Paying in rounds
+A **settlement** carries one round to the next, so that no credit is paid twice. The first round needs none:
+
+    tmp/main demo/log.jsonl --budgets demo/budgets.json --rulings demo/rulings.json \
+      --by payment --save tmp/round1.json
+
+prints
+
+    advertiser,invalid_views,inflated_prices,credit,paid,due,overpaid
+    ann,1.000000,2.500000,3.500000,0.000000,3.500000,0.000000
+    bob,0.000000,0.600000,0.600000,0.000000,0.600000,0.000000
+    scam,0.000000,0.000000,0.000000,0.000000,0.000000,0.000000
+
+The second round's log has January 5 again, and January 6. Its one new ruling is that Bob's view on the 5th was invalid:
+
+    tmp/main demo/later_log.jsonl --budgets demo/budgets.json --rulings demo/later_rulings.json \
+      --settled tmp/round1.json --by payment --save tmp/round2.json
+
+prints
+
+    advertiser,invalid_views,inflated_prices,credit,paid,due,overpaid
+    ann,1.000000,3.000000,4.000000,3.500000,0.500000,0.000000
+    bob,1.800000,0.000000,1.800000,0.600000,1.200000,0.000000
+    scam,0.000000,0.000000,0.000000,0.000000,0.000000,0.000000
+
+Ann's January 4 is kept, and the settled ruling against `scam` gives her 0.50 more on the 6th. Bob's January 5 is corrected afresh, to a credit of 1.80, of which he already has 0.60.
+
+**Pay the `due` column, and only if the command exits with 0.** The first three amounts cover all of an advertiser's days, and `paid` is from before this round. `overpaid` is what the credit falls short of `paid` by. It isn't taken back, but later credits are set against it.
+
+- The settlement's rulings apply in every report, and needn't match the log. A new ruling has to. The other reports, and the warning, cover only this log.
+- Each advertiser's day in the log replaces the settled one, and other days are kept. A fraudulent bidder loses its credit on kept days too.
+- If the log has any auction on a settled day, each advertiser settled for that day needs a placement on it, the same budget, and at least as much spent. Otherwise the input is refused, naming the first such advertiser and day. So is a round in which a credit would pass the limit on a log's prices.
+- `--save` writes the next settlement once the whole report is printed, with what's due counted as paid. Without `--by payment`, or if the file is already there, the command prints no report and exits with 2. If saving fails, it exits with 3 and leaves no new file. A kill or a power cut during the save leaves the whole settlement or none, and may leave a hidden temporary file beside it.
+
+You may edit a settlement, to withdraw a ruling, mend a budget, or lower `paid` after a failed payment. It's checked as strictly as the other input, and refused if a day's credit is above its `budget`, or above `spent`, which is its logged prices before the cap. It looks like this:
+
+    {"rulings": {"fraudulent_bidders": ["bot"]},
+     "advertisers": {"ann": {"paid": 1, "days": {"2027-01-04":
+       {"spent": 7, "budget": 6, "invalid_views": 0, "inflated_prices": 1}}}}}
+
+Rounds have these limits:
+
+- **A ruling reprices a kept day only when that day's log is given again.** So does withdrawing one, and until then the day keeps its credit.
+- **The check on a settled day can't prove that the day is whole.** A log passes if late auctions make up for missing ones, or if it lacks the same ones as before.
+- **A settlement only knows the rounds that led to it.** Give each round the latest one, since two rounds on the same settlement can both find the same credit due. Rulings name auctions by id, so an id has to mean the same auction, on the same day, in every log.
+
+A settlement is held in memory. Reading and saving one with a million days adds about 1 to 3 seconds and up to 550 MB.
 
 ## The library
 In your own project, run `stet add PATH_TO_THIS_FOLDER ads/repricing`. This prints `ann gets 2.500000`:
@@ -75,10 +123,23 @@ fn main() {
 
 `add` returns the auction's corrected charges, and each statement has a bill for each of its `days`. Each charge gives its `surcharge`, whatever its outcome, so look at those before you pay.
 
+To pay in rounds, import `Round` from `ads/repricing/rounds` and `Settlement` from `ads/repricing/settlement`, and use a `Round` in place of the `Correction`:
+
+```stet
+var round = Round.new(Settlement.empty(), budgets, rulings)
+for auction in log { _ = round.add(auction) }
+payout = round.payout()
+for advertiser, payment in payout.payments {
+  Console.print("{advertiser} is due {payment.due()}")
+}
+```
+
+Give `payout.next` to the next round. Its `to_json()` is the text to store, and `json.decode_strict<Settlement>` reads that back. `round.statements()` covers only this log, and refuses the same input as `payout`.
+
 A log's prices can add up to 9,223,372,036,854.775807, and `add` refuses an auction that would pass that. `Ledger.record`, `Ledger.record_all` and `Bill.total` fail with `TotalTooLarge` at the same limit.
 
 ## What's proved
-These hold for any auctions, budgets and rulings that a `Correction` is given.
+These hold for any auctions, budgets and rulings that a `Correction` is given, and any settlement that a `Round` is given.
 
 **Prices**
 - Each placement that ran has exactly one charge, and an ad that wasn't shown has none. The statements are made from just those charges.
@@ -97,22 +158,33 @@ These hold for any auctions, budgets and rulings that a `Correction` is given.
 - A credit for invalid views needs one of the advertiser's own views on that day to be ruled invalid. A credit for inflated prices needs someone else's invalid bid, in an auction where the advertiser won a valid view on that day.
 - A fraudulent bidder gets no credit.
 
+**Rounds**
+- The settlement's rulings apply along with the new ones, and the next settlement has exactly those.
+- There's a payment and a next account for each advertiser that was settled or had a placement, and for no other.
+- An advertiser's day in the log gets its spending, budget and credit from this log alone. Its other days are kept as they were, except that a fraudulent bidder has no credit on any day.
+- A credit is the sum of all of an advertiser's days. What that exceeds `paid` by is due, and is added to `paid`, and what it falls short by is overpaid.
+- No round pays anything that takes an advertiser's total above its credit, and no round lowers what it has been paid.
+- A round that's run again on the settlement that it made has nothing due. That it's accepted again is only tested.
+- Rounds on one log and its budgets end with the same credits as a single round with all their rulings. That those equal the totals of a plain `Correction` is only tested.
+
 **Refusals**
 - `add` refuses an auction if its id was accepted before or its prices would pass the limit, and accepts every other. An auction that's refused changes nothing.
-- `statements` fails if a ruling matches nothing in the log or a placement's day has no budget, and names such a ruling or day. Otherwise it succeeds.
+- A correction's `statements` fails if a new ruling matches nothing in the log or a placement's day has no budget, and names such a ruling or day. Otherwise it succeeds.
+- A round's `payout` fails for those two faults, for a settled day that the log has without the advertiser's placements, at another budget or with less spent, and for a credit that would pass the limit. It fails for nothing else, and the settled day that it names is the first, by advertiser and then by day.
 - The library's calculations never overflow or panic, even if you call a `Ledger` or `Bill.total` directly.
 
 **The command**
 - It has a warning exactly if one of the correction's charges has a surcharge, and then prints no report until a write to standard error has succeeded. What that write says is only tested.
+- It saves no settlement until the report has been printed, and changes no file in any other way.
 
 ### Where the proofs stop
-- They begin with the values that the library is given, and, apart from the warning, end with the charges and statements that it returns. They can't tell whether the log and the budgets are true or the log has whole days, and they don't cover time or memory.
+- They begin with the values that the library is given, and, apart from the command's two rules, end with the charges, statements and payouts that it returns. They can't tell whether the log, the budgets and the settlement are true or the log has whole days, and they don't cover time or memory.
 - They take it that the real auctions used this price rule. The model below shares that reading.
 - A `Ledger` that you use directly adds up and caps whatever you record. Only a `Correction` refuses repeats and unmatched rulings.
 - Two claims, on looking up whether a bid or a view is ruled invalid, only repeat their code. The model tests those lookups separately.
 
 ## What's checked at run time
-- Each value's range, that a logged price is between its minimum and its bid, and that an auction has no ad or slot twice, are checked as the value is read or built. The checks for ads and slots are proved to be exact. A reader refuses a bad value, but code of yours that builds one panics.
+- Each value's range, that a logged price is between its minimum and its bid, that an auction has no ad or slot twice, and that a settled day's credit is within its spending and its budget, are checked as the value is read or built. The checks for ads and slots are proved to be exact. A reader refuses a bad value, but code of yours that builds one panics.
 - A direct call of `price_among` panics if the minimum price is above the bid.
 
 ## What's only tested
@@ -120,6 +192,9 @@ These hold for any auctions, budgets and rulings that a `Correction` is given.
 - That later rulings never lower a credit, unless they're against the advertiser or its own bids.
 - The limit's exact value, and the wording of each refusal.
 - The warning's wording, its counts, its total and which auction it names.
+- That a round's `statements` refuses the same input as its `payout`.
+- That a settlement reads back exactly from its JSON, and that equal settlements have the same bytes.
+- That `--save` never replaces a file and leaves none if it fails. The tests fail the disk at each step, cut the power, and run two saves at once.
 - Reading JSON, and the rest of the command: reading the files, passing them to the library, writing the CSV, escaping its names and the exit codes.
 
-Prices, surcharges, bills and the warning are also compared with a plain model on generated logs. Those have discounts, surcharges, prices that were rounded down, slots out of order and minimum prices of 0. One test makes sure that each of these meets both a ruling and a cap.
+Prices, surcharges, bills and the warning are also compared with a plain model on generated logs. Those have discounts, surcharges, prices that were rounded down, slots out of order and minimum prices of 0. One test makes sure that each of these meets both a ruling and a cap. Runs of six rounds on overlapping logs are compared with a model too, with their refusals.

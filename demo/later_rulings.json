@@ -1,0 +1,3 @@
+{
+  "invalid_views": [{"auction": "a3", "ad": "tea"}]
+}
