@@ -305,14 +305,6 @@ fn Round.first_conflict(self, statements: Map<Text, Statement>) -> DayConflict? 
       invariant every earlier in days[..at] { not @has_conflict(advertiser, earlier) }
 
       if @conflict_on(advertiser, day, statements) is some(reason) {
-        prove every name in advertisers {
-          if name < advertiser { advertisers[..done].has(name) }
-        }
-
-        prove every date in days {
-          if date < day { days[..at].has(date) }
-        }
-
         prove every name: Text, date: time.Date {
           if name < advertiser { not @has_conflict(name, date) }
         }

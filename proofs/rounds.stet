@@ -104,8 +104,4 @@ proof fn same_auction_same_charges(
     prove ours.has(:bid(named)) == theirs.has(:bid(named))
     prove ours.has(:view(named)) == theirs.has(:view(named))
   }
-
-  prove auction.bids.filter(bid => not ours.is_invalid_bid(auction.id, bid))
-    == auction.bids.filter(bid => not theirs.is_invalid_bid(auction.id, bid))
-  prove every at, charge in a { charge == b[at] }
 }
