@@ -1,6 +1,5 @@
 // Compares the library with a slow, plain model on generated logs. Amounts are a few millionths and
 // there are few names, so that ties, rounding and caps all come up often.
-import arrays
 import random
 import ./auction { Auction, Bid, Money, Placement, Weight }
 import ./billing { Budget }
@@ -460,10 +459,16 @@ fn World.run_step(self, settled: Settlement, step: Step) -> settling.Payout {
   round.payout()
 }
 
+fn some_auctions(edit rng: random.Rng, chances_in_three: Int) -> [Bool; 4] {
+  var chosen = [false; 4]
+  for edit is_chosen in chosen { is_chosen = rng.below(3) < chances_in_three }
+  chosen
+}
+
 fn World.random_step(self, edit rng: random.Rng) -> Step {
   Step {
-    logged: arrays.map([0; 4], _ => rng.below(3) > 0),
-    ruled: arrays.map([0; 4], _ => rng.below(3) == 0),
+    logged: some_auctions(edit rng, 2),
+    ruled: some_auctions(edit rng, 1),
     names_fraudster: rng.below(4) == 0,
     second_day_budget: if rng.below(8) == 0 { rng.below(13) } else { @second_day_budget },
   }
