@@ -54,7 +54,7 @@ pub spec fn valid_cost(charges: [Charge]) -> Int {
   })
 }
 
-spec fn is_total(spending: Spending, charges: [Charge]) -> Bool {
+pub spec fn is_total(spending: Spending, charges: [Charge]) -> Bool {
   spending.logged.units == logged_cost(charges)
     and spending.valid.units == valid_cost(charges)
     and spending.corrected.units == corrected_cost(charges)
@@ -179,11 +179,17 @@ pub fn Ledger.record(edit self, charge: Charge) fails TotalTooLarge {
     and is_total(total, charges_of(@charges, charge.advertiser, charge.day))
 }
 
-// What the advertiser's placements on that day were charged at the time, before the cap.
-pub fn Ledger.spent(self, advertiser: Text, day: time.Date) -> Amount {
-  claim result.units == logged_cost(charges_of(@charges, advertiser, day))
+// What the advertiser spent on each day on which it had a placement, before the cap.
+pub fn Ledger.spending_by_day(self, advertiser: Text) -> Map<time.Date, Spending> {
+  claim every day: time.Date {
+    recorded = charges_of(@charges, advertiser, day)
+    match result.get(day) {
+      some(spending) => not recorded.is_empty() and is_total(spending, recorded)
+      none => recorded.is_empty()
+    }
+  }
 
-  @accounts.get(advertiser)?.get(day)?.logged else 0
+  @accounts.get(advertiser) else Map()
 }
 
 // Fails if a budget is missing. Taking that to mean "no cap" could refund what a cap had forgiven.

@@ -17,9 +17,11 @@ import ./ledger {
   NoBudget, Statement, are_statements_for, charges_of, corrected_cost, has_budget, is_bill_for,
   logged_cost, valid_cost,
 }
-import ./log_facts { has_any_placement, has_day, has_placement, is_unmatched }
+import ./log_facts {
+  has_any_placement, has_auction, has_day, has_placement, is_unmatched, logged_prices,
+}
 import ./payments { CreditTooLarge, Payment, payment_for }
-import ./repricing { BadLog, Correction, UnmatchedRuling }
+import ./repricing { BadLog, Correction, UnmatchedRuling, charges_follow_placements }
 import ./rulings { AdInAuction, Ruling, Rulings }
 import ./settlement { Account, SettledDay, Settlement }
 
@@ -54,6 +56,12 @@ DayConflict is Shown {
 
     "\"{@advertiser}\" was settled for {@day}, {details}"
   }
+}
+
+// Whether the log needs this budget, and it wasn't given.
+pub spec fn Round.lacks(self, missing: NoBudget) -> Bool {
+  has_placement(@correction.log, missing.advertiser, missing.day)
+    and not has_budget(@correction.budgets, missing.advertiser, missing.day)
 }
 
 // Whether the log has this settled day without the advertiser's placements, at another budget or
@@ -168,6 +176,10 @@ pub fn Round.add(edit self, auction: Auction) -> List<Charge> fails BadLog {
     identical(self, old self)
   }
 
+  claim fails
+    == (has_auction(old @correction.log, auction.id)
+      or (old @correction.log).sum(logged_prices) + logged_prices(auction) > largest_amount.units)
+
   charges = @correction.add(auction)
   @days.add(auction.day)
   charges
@@ -186,11 +198,11 @@ pub fn Round.statements(self) -> Map<Text, Statement>
   claim if fails DayConflict(named) { @is_first_conflict(named) }
 
   statements = @correction.statements()
-  if @first_conflict(statements) is some(conflict) { fail conflict }
+  if @first_conflict() is some(conflict) { fail conflict }
 
   // One log's credits always fit, so only a settled advertiser's can be too large.
   for advertiser, _ in @settled.advertisers {
-    _ = payment_for(advertiser, @corrected_account(advertiser, statements))
+    _ = payment_for(advertiser, @corrected_account(advertiser))
   }
 
   statements
@@ -226,10 +238,7 @@ pub fn Round.payout(self) -> Payout
     is_unmatched(ruling, @correction.new_rulings, @correction.log)
   }
 
-  claim if fails NoBudget { advertiser, day } {
-    has_placement(@correction.log, advertiser, day)
-      and not has_budget(@correction.budgets, advertiser, day)
-  }
+  claim if fails NoBudget(missing) { @lacks(missing) }
 
   claim if fails CreditTooLarge { advertiser } {
     any account: Account {
@@ -269,11 +278,17 @@ pub fn Round.payout(self) -> Payout
       }
     }
 
-    var account = @corrected_account(advertiser, statements)
+    var account = @corrected_account(advertiser)
     payment = payment_for(advertiser, account)
     account.paid += payment.due()
     payments[advertiser] = payment
     accounts[advertiser] = account
+  }
+
+  prove every name, account in accounts {
+    if @correction.rulings.fraudulent_bidders.has(name) { account.has_no_credit() }
+  } by {
+    fraud_earns_nothing(self, statements, account, name)
   }
 
   Payout { payments, next: Settlement { rulings: @correction.rulings, advertisers: accounts } }
@@ -281,13 +296,15 @@ pub fn Round.payout(self) -> Payout
 
 // A day in the log replaces the settled one, so if only part of it were given, its cap could
 // forgive less, and that spending would be refunded.
-fn Round.first_conflict(self, statements: Map<Text, Statement>) -> DayConflict? {
-  proved require @are_statements(statements)
-
-  claim match result {
-    some(named) => @is_first_conflict(named)
-    none => every advertiser: Text, day: time.Date { not @has_conflict(advertiser, day) }
+fn Round.first_conflict(self) -> DayConflict? {
+  claim if succeeds {
+    match result {
+      some(named) => @is_first_conflict(named)
+      none => every advertiser: Text, day: time.Date { not @has_conflict(advertiser, day) }
+    }
   }
+
+  claim if fails NoBudget(missing) { @lacks(missing) }
 
   advertisers = @settled.advertisers.keys().sorted()
   prove every name: Text { advertisers.has(name) == @settled.advertisers.has(name) }
@@ -296,7 +313,9 @@ fn Round.first_conflict(self, statements: Map<Text, Statement>) -> DayConflict? 
       every day: time.Date { not @has_conflict(name, day) }
     }
 
-    days = @settled.advertisers[advertiser].days.keys().sorted()
+    settled = @settled.advertisers[advertiser].days
+    fresh = @fresh_days(advertiser)
+    days = settled.keys().sorted()
     prove every date: time.Date {
       days.has(date) == (@settled.day(advertiser, date) is not none)
     }
@@ -304,7 +323,7 @@ fn Round.first_conflict(self, statements: Map<Text, Statement>) -> DayConflict? 
     for at, day in days {
       invariant every earlier in days[..at] { not @has_conflict(advertiser, earlier) }
 
-      if @conflict_on(advertiser, day, statements) is some(reason) {
+      if @days.has(day) and conflict_between(settled[day], fresh.get(day)) is some(reason) {
         prove every name: Text, date: time.Date {
           if name < advertiser { not @has_conflict(name, date) }
         }
@@ -321,20 +340,8 @@ fn Round.first_conflict(self, statements: Map<Text, Statement>) -> DayConflict? 
   none
 }
 
-fn Round.conflict_on(
-  self,
-  advertiser: Text,
-  day: time.Date,
-  statements: Map<Text, Statement>,
-) -> Conflict? {
-  proved require @are_statements(statements)
-
-  claim (result is not none) == @has_conflict(advertiser, day)
-
-  if not @days.has(day) { return none }
-  settled = try @settled.advertisers.get(advertiser)?.days.get(day)
-  bill = statements.get(advertiser)?.days.get(day) else return :no_placement
-  fresh = @fresh_day(advertiser, day, bill)
+fn conflict_between(settled: SettledDay, in_log: SettledDay?) -> Conflict? {
+  fresh = in_log else return :no_placement
   if fresh.budget != settled.budget { return :other_budget(settled.budget, fresh.budget) }
 
   // More may have been spent, since auctions can arrive late.
@@ -343,11 +350,12 @@ fn Round.conflict_on(
 }
 
 // The advertiser's days after this round, with what it had been paid before it.
-fn Round.corrected_account(self, advertiser: Text, statements: Map<Text, Statement>) -> Account {
-  proved require @are_statements(statements)
+fn Round.corrected_account(self, advertiser: Text) -> Account {
+  claim if succeeds {
+    result.paid == @settled.paid(advertiser) and @are_next_days(result.days, advertiser)
+  }
 
-  claim result.paid == @settled.paid(advertiser) and @are_next_days(result.days, advertiser)
-  claim if @correction.rulings.fraudulent_bidders.has(advertiser) { result.has_no_credit() }
+  claim if fails NoBudget(missing) { @lacks(missing) }
 
   var account = @settled.advertisers.get(advertiser) else Account { paid: 0, days: Map() }
   if @correction.rulings.fraudulent_bidders.has(advertiser) {
@@ -361,36 +369,69 @@ fn Round.corrected_account(self, advertiser: Text, statements: Map<Text, Stateme
       or @is_next_day(account.days.get(day), advertiser, day)
   }
 
-  if statements.get(advertiser) is some(statement) {
-    spec kept_days = account.days
-    for day, bill in statement.days {
-      invariant every date: time.Date {
-        if statement.days.has(date) and not _rest.has(date) {
-          account.days.get(date) is some(fresh) and @is_fresh_day(fresh, advertiser, date)
+  spec kept_days = account.days
+  fresh_days = @fresh_days(advertiser)
+  for day, fresh in fresh_days {
+    invariant every date: time.Date {
+      account.days.get(date)
+        == if fresh_days.has(date) and not _rest.has(date) {
+          fresh_days.get(date)
         } else {
-          account.days.get(date) == kept_days.get(date)
+          kept_days.get(date)
         }
-      }
-
-      account.days[day] = @fresh_day(advertiser, day, bill)
     }
+
+    account.days[day] = fresh
   }
 
   account
 }
 
-fn Round.fresh_day(self, advertiser: Text, day: time.Date, bill: Bill) -> SettledDay {
-  proved require @correction.budgets.get(advertiser)?.on(day) is some(cap)
-    and is_bill_for(bill, charges_of(@correction.ledger.charges, advertiser, day), cap)
-
-  claim @is_fresh_day(result, advertiser, day)
-
-  SettledDay {
-    spent: @correction.ledger.spent(advertiser, day),
-    budget: @correction.budgets.get(advertiser)?.on(day) else never,
-    invalid_views: bill.invalid_views,
-    inflated_prices: bill.inflated_prices,
+// The advertiser's days in this log. The helpers here read the ledger, and have no `proved require`
+// about the statements, because a project under `must not panic` couldn't then use a round.
+fn Round.fresh_days(self, advertiser: Text) -> Map<time.Date, SettledDay> {
+  claim if succeeds {
+    every day: time.Date {
+      if has_placement(@correction.log, advertiser, day) {
+        result.get(day) is some(fresh) and @is_fresh_day(fresh, advertiser, day)
+      } else {
+        not result.has(day)
+      }
+    }
   }
+
+  claim if fails NoBudget(missing) { @lacks(missing) }
+
+  spending_by_day = @correction.ledger.spending_by_day(advertiser)
+  prove every day: time.Date {
+    spending_by_day.has(day) == has_placement(@correction.log, advertiser, day)
+  } by {
+    charges_follow_placements(
+      @correction.ledger.charges, @correction.log, @correction.rulings, advertiser, day,
+    )
+  }
+
+  var days = Map<time.Date, SettledDay>()
+  for day, spending in spending_by_day {
+    invariant every date: time.Date {
+      if spending_by_day.has(date) and not _rest.has(date) {
+        days.get(date) is some(fresh) and @is_fresh_day(fresh, advertiser, date)
+      } else {
+        not days.has(date)
+      }
+    }
+
+    budget = @correction.budgets.get(advertiser)?.on(day) else fail NoBudget { advertiser, day }
+    bill = Bill.capped(spending, budget)
+    days[day] = SettledDay {
+      spent: spending.logged,
+      budget,
+      invalid_views: bill.invalid_views,
+      inflated_prices: bill.inflated_prices,
+    }
+  }
+
+  days
 }
 
 // Whether two rounds have the same log and budgets, and end up with the same rulings.

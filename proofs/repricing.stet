@@ -1,7 +1,7 @@
 // Lemmas that carry facts about each auction's charges over to the whole log.
 part of repricing
 
-proof fn charges_follow_placements(
+pub proof fn charges_follow_placements(
   charges: [Charge],
   log: [Auction],
   rulings: Rulings,

@@ -24,6 +24,29 @@ proof fn statements_follow_placements(round: Round, statements: Map<Text, Statem
   }
 }
 
+proof fn fraud_earns_nothing(
+  round: Round,
+  statements: Map<Text, Statement>,
+  account: Account,
+  name: Text,
+) {
+  require round.are_statements(statements), round.are_next_days(account.days, name)
+
+  claim if round.correction.rulings.fraudulent_bidders.has(name) { account.has_no_credit() }
+
+  if not round.correction.rulings.fraudulent_bidders.has(name) { return }
+  prove every day, next in account.days {
+    next.invalid_views == 0 and next.inflated_prices == 0
+  } by {
+    prove round.is_next_day(account.days.get(day), name, day)
+    if has_placement(round.correction.log, name, day) {
+      bill = statements[name].days[day]
+      prove bill.invalid_views == 0 and bill.inflated_prices == 0
+      prove is_bill_for(bill, charges_of(round.correction.ledger.charges, name, day), next.budget)
+    }
+  }
+}
+
 proof fn second_run_repeats_days(
   first: Round,
   paid: Payout,
