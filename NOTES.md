@@ -1,7 +1,7 @@
 # Notes
 
 ## Open questions
-None.
+- Should a withdrawn ruling's credit still be paid on a kept day? A settlement doesn't say which ruling caused a credit, so the day keeps it until its log is given again. Rule 7 is read as covering that credit, since a ruling did cause it. Any part of it that's unpaid stays due meanwhile.
 
 ## Rules that must always hold
 README.md defines a placement's rule price and its surcharge.
