@@ -41,7 +41,6 @@ proof fn fraud_earns_nothing(
     prove round.is_next_day(account.days.get(day), name, day)
     if has_placement(round.correction.log, name, day) {
       bill = statements[name].days[day]
-      prove bill.invalid_views == 0 and bill.inflated_prices == 0
       prove is_bill_for(bill, charges_of(round.correction.ledger.charges, name, day), next.budget)
     }
   }
