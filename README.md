@@ -88,7 +88,7 @@ Rounds have these limits:
 - **The check on a settled day can't prove that the day is whole.** A log passes if late auctions make up for missing ones, or if it lacks the same ones as before.
 - **A settlement only knows the rounds that led to it.** Give each round the latest one, since two rounds on the same settlement can both find the same credit due. Rulings name auctions by id, so an id has to mean the same auction, on the same day, in every log.
 
-A settlement is held in memory. Reading and saving one with a million days adds about 1 to 3 seconds and up to 550 MB.
+A settlement is held in memory. Reading and saving one with a million days adds about 1 to 3 seconds and up to 400 MB.
 
 ## The library
 In your own project, run `stet add PATH_TO_THIS_FOLDER ads/repricing`. This prints `ann gets 2.500000`:
