@@ -1,7 +1,7 @@
 # Notes
 
 ## Open questions
-- Should a withdrawn ruling's credit still be paid on a kept day? A settlement doesn't say which ruling caused a credit, so the day keeps it until its log is given again. Rule 7 is read as covering that credit, since a ruling did cause it. Any part of it that's unpaid stays due meanwhile.
+- Is this right for a round in cents whose settled `paid` has a fraction of a cent, as a round without `--cents` can leave? The ticket takes `due` and the next `paid` from the rounded `paid`, which breaks rule 10. With 1.007 paid, a credit of 1.007 would lower `paid` to 1, and a credit of 3.013 would pay 2.01, for 3.017 in all. So rule 10 is kept: the next `paid` keeps its fraction, and `due` is a cent less where that cent would pass the exact credit. That second row is `credit` 3.01, `paid` 1.00 and `due` 2.00, and it saves 3.007. If `paid` is whole cents, all is as the ticket says.
 
 ## Rules that must always hold
 README.md defines a placement's rule price and its surcharge.
@@ -11,13 +11,15 @@ README.md defines a placement's rule price and its surcharge.
 3. A valid placement never costs less than its minimum price before budget caps.
 4. Spending that a cap had already forgiven is never refunded as well.
 5. A valid bid's invalid view is free, surcharge and all. A valid bid with a valid view costs the rule's price among the valid bids, plus its surcharge, and never more than its logged price.
-6. A credit's two parts, invalid views and inflated prices, add up to exactly what the bill fell by.
-7. Nobody gets a credit that no ruling caused, and a fraudulent bidder gets none.
+6. A credit's two parts, invalid views and inflated prices, add up to exactly what the bill fell by. A payment in cents shows that sum rounded down, and the settlement keeps it exact.
+7. Nobody gets a credit that no ruling caused, and a fraudulent bidder gets none. A withdrawn ruling still counts for a kept day, until that day's log is given again.
 8. Unless its view is invalid, a placement's price never falls by more than taking out the invalid bids lowered the rule's price.
 9. If any placement was charged more than its rule price, the command never prints a report without the warning.
-10. No round pays an advertiser anything that takes its total paid above its credit, and no round lowers what it has been paid.
-11. A round that's run again on the settlement that it saved has nothing due.
+10. No round pays an advertiser anything that takes its total paid above its credit, and no round lowers what it has been paid. This is about the exact amounts, even in cents.
+11. A round that's run again on the settlement that it saved has nothing due. If it was in cents and is run again without them, only the fraction of a cent that was waiting is due.
 12. Rounds on one log and its budgets end with the same credits as one run with all their rulings.
+13. With `--cents`, what's due is always a whole number of cents.
+14. After a round in cents, nobody is left a cent or more short of its credit.
 
 ## Other rules
 - An invalid bid that won keeps its logged price, even if its view is invalid too. That advertiser's other bids are corrected as usual, unless it's ruled fraudulent.
