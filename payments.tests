@@ -36,3 +36,35 @@ test "a credit may add up to the largest amount, and no further" {
     advertiser: "ann",
   }
 }
+
+// The invalid views, inflated prices, credit, paid, due and overpaid, in cents.
+fn row_in_cents(paid: Amount, credits: [(Amount, Amount)]) -> List<Amount> {
+  ann = payment_for("ann", account_of(paid, credits), :cent)
+  [ann.invalid_views, ann.inflated_prices, ann.credit(), ann.paid, ann.due(), ann.overpaid()]
+}
+
+test "in cents, a credit is rounded down once, and inflated prices are the rest of it" {
+  expect row_in_cents(0, [(0.009999, 0)]) == [0, 0, 0, 0, 0, 0]
+  expect row_in_cents(0, [(0.009999, 0), (0.000001, 0)]) == [0.01, 0, 0.01, 0, 0.01, 0]
+  expect row_in_cents(0, [(0.009999, 0), (0, 0.000001)]) == [0, 0.01, 0.01, 0, 0.01, 0]
+  expect row_in_cents(1, [(2.006, 0), (0, 1.007)]) == [2, 1.01, 3.01, 1, 2.01, 0]
+}
+
+test "in cents, what's overpaid comes from the rounded amounts" {
+  expect row_in_cents(3.01, [(2.006, 0)]) == [2, 0, 2, 3.01, 0, 1.01]
+  expect row_in_cents(2.009, [(2.006, 0)]) == [2, 0, 2, 2, 0, 0]
+  expect row_in_cents(2.01, [(2.009999, 0)]) == [2, 0, 2, 2.01, 0, 0.01]
+}
+
+test "a cent isn't due if it would take the total paid past the exact credit" {
+  (credit, due): (Amount, Amount) = each((3.01, 2), (3.016999, 2), (3.017, 2.01), (3.019999, 2.01))
+  expect row_in_cents(1.007, [(0, credit)]) == [0, 3.01, 3.01, 1, due, 0]
+  expect row_in_cents(0.009999, [(0, 0.01)]) == [0, 0.01, 0.01, 0, 0, 0]
+}
+
+test "in cents, the limit is still on the exact credit" {
+  most: Amount = 9_223_372_036_854.77
+  expect row_in_cents(0, [(largest_amount, 0)]) == [most, 0, most, 0, most, 0]
+  expect row_in_cents(largest_amount, []) == [0, 0, 0, most, 0, most]
+  expect row_in_cents(0, [(largest_amount, 0), (0, 0.000001)]) fails CreditTooLarge { .. }
+}
