@@ -20,7 +20,7 @@ import ./ledger {
 import ./log_facts {
   has_any_placement, has_auction, has_day, has_placement, is_unmatched, logged_prices,
 }
-import ./payments { CreditTooLarge, Payment, payment_for }
+import ./payments { CreditTooLarge, Payment, Unit, payment_for }
 import ./repricing { BadLog, Correction, UnmatchedRuling, charges_follow_placements }
 import ./rulings { AdInAuction, Ruling, Rulings }
 import ./settlement { Account, SettledDay, Settlement }
@@ -123,19 +123,20 @@ pub spec fn Round.is_paid_in(
   payments: Map<Text, Payment>,
   accounts: Map<Text, Account>,
   advertiser: Text,
+  unit: Unit,
 ) -> Bool {
   payments.get(advertiser) is some(payment)
     and accounts.get(advertiser) is some(next)
     and @are_next_days(next.days, advertiser)
-    and payment.covers(next)
-    and payment.paid == @settled.paid(advertiser)
-    and next.paid.units == payment.paid.units + payment.due().units
+    and payment.unit == unit
+    and payment.settles(next, @settled.paid(advertiser))
+    and next.paid.units == @settled.paid(advertiser).units + payment.due().units
 }
 
-pub spec fn Round.is_payout(self, payout: Payout) -> Bool {
+pub spec fn Round.is_payout(self, payout: Payout, unit: Unit) -> Bool {
   identical(payout.next.rulings, @correction.rulings) and every advertiser: Text {
     if @settled.advertisers.has(advertiser) or has_any_placement(@correction.log, advertiser) {
-      @is_paid_in(payout.payments, payout.next.advertisers, advertiser)
+      @is_paid_in(payout.payments, payout.next.advertisers, advertiser, unit)
     } else {
       not payout.payments.has(advertiser) and not payout.next.advertisers.has(advertiser)
     }
@@ -208,10 +209,11 @@ pub fn Round.statements(self) -> Map<Text, Statement>
   statements
 }
 
-// Call this once the whole log is in.
-pub fn Round.payout(self) -> Payout
+// Call this once the whole log is in. The payments are in whole units, but the next settlement
+// stays exact, so what's left over counts in later rounds.
+pub fn Round.payout(self, unit: Unit = :millionth) -> Payout
     fails UnmatchedRuling | NoBudget | DayConflict | CreditTooLarge {
-  claim if succeeds { @is_payout(result) }
+  claim if succeeds { @is_payout(result, unit) }
 
   // What's been paid never falls, and only rises to meet the credit.
   claim if succeeds {
@@ -224,6 +226,15 @@ pub fn Round.payout(self) -> Payout
         or @settled.paid(advertiser).units + payment.due().units
           <= result.next.advertisers[advertiser].credit()
     }
+  }
+
+  // In cents, a bank can send what's due, and nobody is left a cent short.
+  claim if succeeds and unit is :cent {
+    every _, payment in result.payments { payment.due().units % 10_000 == 0 }
+  }
+
+  claim if succeeds {
+    every _, account in result.next.advertisers { account.credit() - account.paid.units < 10_000 }
   }
 
   // A fraudulent bidder has no credit on any day, kept or fresh.
@@ -272,14 +283,14 @@ pub fn Round.payout(self) -> Payout
   for advertiser in advertisers {
     invariant every name: Text {
       if advertisers.has(name) and not _rest.has(name) {
-        @is_paid_in(payments, accounts, name)
+        @is_paid_in(payments, accounts, name, unit)
       } else {
         not payments.has(name) and not accounts.has(name)
       }
     }
 
     var account = @corrected_account(advertiser)
-    payment = payment_for(advertiser, account)
+    payment = payment_for(advertiser, account, unit)
     account.paid += payment.due()
     payments[advertiser] = payment
     accounts[advertiser] = account
@@ -443,13 +454,19 @@ pub spec fn Round.corrects_like(self, other: Round) -> Bool {
     }
 }
 
-// A round that's run again on the settlement that it made has nothing due.
-pub proof fn nothing_is_due_twice(first: Round, paid: Payout, second: Round, again: Payout) {
-  require first.is_payout(paid), second.is_payout(again)
+// A round that's run again on the settlement that it made, in the same unit, has nothing due.
+pub proof fn nothing_is_due_twice(
+  first: Round,
+  paid: Payout,
+  second: Round,
+  again: Payout,
+  unit: Unit,
+) {
+  require first.is_payout(paid, unit), second.is_payout(again, unit)
   require second.settled == paid.next, second.corrects_like(first)
 
   claim every advertiser, payment in again.payments { payment.due() == 0 } by {
-    second_run_repeats_days(first, paid, second, again, advertiser)
+    second_run_repeats_days(first, paid, second, again, unit, advertiser)
     same_days_same_credit(again.next.advertisers[advertiser], paid.next.advertisers[advertiser])
   }
 }
@@ -463,9 +480,17 @@ pub spec fn is_from_log(settlement: Settlement, log: [Auction]) -> Bool {
 
 // After any number of rounds on one log, the last gives the same credits as a single round with all
 // of their rulings. The first claim carries the condition on from each round to the next.
-pub proof fn rounds_end_like_one_run(last: Round, by_rounds: Payout, only: Round, at_once: Payout) {
-  require last.is_payout(by_rounds), is_from_log(last.settled, last.correction.log)
-  require only.is_payout(at_once), only.settled.advertisers.is_empty(), only.corrects_like(last)
+pub proof fn rounds_end_like_one_run(
+  last: Round,
+  by_rounds: Payout,
+  only: Round,
+  at_once: Payout,
+  unit: Unit,
+) {
+  require last.is_payout(by_rounds, unit), is_from_log(last.settled, last.correction.log)
+  require only.is_payout(at_once, unit),
+    only.settled.advertisers.is_empty(),
+    only.corrects_like(last)
 
   claim is_from_log(by_rounds.next, last.correction.log)
   claim every advertiser, payment in by_rounds.payments {

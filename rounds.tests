@@ -1,5 +1,7 @@
 import ./auction { Amount, largest_amount }
-import ./samples { a1, a2, ann_wins, auction_of, b1, january, lost, rulings_of, won }
+import ./samples {
+  a1, a2, ann_wins, auction_of, b1, january, lost, odd_a1, odd_b1, rulings_of, won,
+}
 
 fn round_on(
   settled: Settlement,
@@ -156,4 +158,58 @@ test "an auction that's refused doesn't put its day in the log" {
   var round = round_on(first_payout().next, [b1()])
   expect round.add(auction_of("b1", [], day: 4)) fails :repeated_auction("b1")
   expect refusal(round) == "accepted"
+}
+
+test "a withdrawn ruling's credit stays due on a kept day, until that day is given again" {
+  var settled = first_payout().next
+  settled.rulings = Rulings {}
+  settled.advertisers["ann"].paid = 0.25
+  expect round_on(settled, [b1()]).payout().row() == [0, 1, 1, 0.25, 0.75, 0]
+  expect round_on(settled, [a1(), a2()]).payout().row() == [0, 0, 0, 0.25, 0, 0.25]
+}
+
+// Ann's credit for the first of these is 1.007 if bot is fraudulent, and 2.006 for the second if
+// her view is invalid.
+fn odd_first_round() -> Round {
+  round_on(Settlement.empty(), [odd_a1()], rulings_of(["bot"]))
+}
+
+fn odd_second_round(settled: Settlement) -> Round {
+  round_on(settled, [odd_b1()], rulings_of(views: [("b1", "boots")]))
+}
+
+test "a fraction of a cent waits in the settlement, and counts in a later round of either kind" {
+  first = odd_first_round().payout(:cent)
+  expect first.row() == [0, 1, 1, 0, 1, 0]
+  expect first.next.advertisers["ann"].paid == 1
+  expect first.next.advertisers["ann"].days
+    == odd_first_round().payout().next.advertisers["ann"].days
+
+  expect odd_second_round(first.next).payout(:cent).row() == [2, 1.01, 3.01, 1, 2.01, 0]
+  expect round_on(first.next, []).payout().row() == [0, 1.007, 1.007, 1, 0.007, 0]
+}
+
+test "a round in cents keeps a fraction of a cent that was already paid" {
+  exact = odd_first_round().payout().next
+  expect exact.advertisers["ann"].paid == 1.007
+
+  again = round_on(exact, [odd_a1()]).payout(:cent)
+  expect again.row() == [0, 1, 1, 1, 0, 0]
+  expect again.next == exact
+}
+
+test "a round in cents after an exact one never pays past the credit" {
+  second = odd_second_round(odd_first_round().payout().next).payout(:cent)
+  expect second.row() == [2, 1.01, 3.01, 1, 2, 0]
+  expect second.next.advertisers["ann"].paid == 3.007
+  expect round_on(second.next, []).payout().row() == [2.006, 1.007, 3.013, 3.007, 0.006, 0]
+}
+
+// Here the cent fits, but if `paid` were saved as 1, the next round would pay the 0.002 again.
+test "nor does it let a later round pay that fraction again" {
+  var settled = odd_first_round().payout().next
+  settled.advertisers["ann"].paid = 0.002
+  in_cents = round_on(settled, []).payout(:cent)
+  expect in_cents.row() == [0, 1, 1, 0, 1, 0]
+  expect round_on(in_cents.next, []).payout().row() == [0, 1.007, 1.007, 1.002, 0.005, 0]
 }

@@ -47,3 +47,7 @@ pub fn ann_wins(id: Str, price: Amount, losers: [Bid], day: Int = 4) -> Auction 
 pub fn a1() -> Auction { ann_wins("a1", 4, [lost("bot", 4), lost("cy", 2)]) }
 pub fn a2() -> Auction { ann_wins("a2", 3, [lost("bob", 3)]) }
 pub fn b1() -> Auction { ann_wins("b1", 2, [lost("bob", 2)], day: 5) }
+
+// Auctions whose credits aren't whole cents.
+pub fn odd_a1() -> Auction { ann_wins("a1", 4, [lost("bot", 4), lost("cy", 2.993)]) }
+pub fn odd_b1() -> Auction { ann_wins("b1", 2.006, [lost("bob", 2.006)], day: 5) }

@@ -51,9 +51,10 @@ proof fn second_run_repeats_days(
   paid: Payout,
   second: Round,
   again: Payout,
+  unit: Unit,
   name: Text,
 ) {
-  require first.is_payout(paid), second.is_payout(again), again.payments.has(name)
+  require first.is_payout(paid, unit), second.is_payout(again, unit), again.payments.has(name)
   require second.settled == paid.next, second.corrects_like(first)
 
   claim paid.next.advertisers.has(name)
