@@ -4,6 +4,7 @@ import random
 import ./auction { Auction, Bid, Money, Placement, Weight }
 import ./billing { Budget }
 import ./ledger { Statement }
+import ./payments { Unit }
 import ./repricing { Correction }
 import ./rounds as settling
 import ./rulings { AdInAuction, Rulings }
@@ -563,4 +564,100 @@ fn expect_rounds_match_one_run(world: World, rounds_by_ruling: [Few]) {
   for name, statement in statements {
     expect credits[name] == (statement.total.invalid_views, statement.total.inflated_prices)
   }
+}
+
+// The step's round on the daily budgets, with each of the world's amounts in quarters of a cent.
+fn World.larger_round(self, settled: Settlement, step: Step) -> settling.Round {
+  scale = 2_500
+  seen = @seen_by(step, step.ruled, if step.names_fraudster { @fraudster } else { none })
+  (log, rulings) = seen.inputs()
+  var budgets = Map<Text, Budget>()
+  for name in Name.all {
+    budgets[name.name] = Budget { daily: Money.units(@budgets[Int(name)] * scale) }
+  }
+
+  var round = settling.Round.new(settled, budgets, rulings)
+  for number, auction in log {
+    if not step.logged[number] { continue }
+    bids = auction.bids.map(bid => Bid {
+      ..bid,
+      amount: bid.amount * scale,
+      placement: bid.placement.map(shown => Placement {
+        ..shown,
+        minimum_price: shown.minimum_price * scale,
+        price: shown.price * scale,
+      }),
+    })
+
+    _ = round.add(Auction { ..auction, bids })
+  }
+
+  round
+}
+
+const model_cent = 10_000
+
+fn model_round_down(amount: Int) -> Int {
+  var whole = 0
+  while whole + model_cent <= amount { whole += model_cent }
+  whole
+}
+
+// Returns the invalid views, inflated prices, paid, due and overpaid, as the rules for cents give
+// them, but with nothing due that would take what was really sent past the exact credit.
+fn model_row_in_cents(exact_views: Int, exact_credit: Int, sent: Int) -> List<Int> {
+  views = model_round_down(exact_views)
+  credit = model_round_down(exact_credit)
+  paid = model_round_down(sent)
+  var due = max(credit - paid, 0)
+  while due > 0 and sent + due > exact_credit { due -= model_cent }
+  [views, credit - views, paid, due, max(paid - credit, 0)]
+}
+
+// The exact credits come from the library, since the tests above compare those with the model.
+test "any mix of exact rounds and rounds in cents matches the model, and records what was sent" {
+  var waiting = 0, held_back = 0, overpaid = 0
+  for seed in 0..4_000 {
+    world = busy_world(seed)
+    var rng = random.new(seed + 4_000), settled = Settlement.empty(), sent = Map<Text, Int>()
+    for _ in 0..6 {
+      step = world.random_step(edit rng)
+      round = world.larger_round(settled, step)
+      exact = round.payout() catch e {
+        expect round.payout(:cent) fails refusal and "{refusal}" == "{e}"
+        continue
+      }
+
+      in_cents = round.payout(:cent)
+      expect in_cents.payments.keys() == exact.payments.keys()
+      expect in_cents.next.rulings == exact.next.rulings
+      for name, payment in in_cents.payments {
+        whole = exact.payments[name]
+        row = [payment.invalid_views, payment.inflated_prices, payment.paid]
+        expect row.map(part => part.units) + [payment.due().units, payment.overpaid().units]
+          == model_row_in_cents(
+            whole.invalid_views.units,
+            whole.credit().units,
+            sent.get(name) else 0,
+          )
+        expect in_cents.next.advertisers[name].days == exact.next.advertisers[name].days
+        if payment.due() < whole.due() { waiting += 1 }
+        if payment.due() < payment.credit() - payment.paid { held_back += 1 }
+        if payment.overpaid() > 0 { overpaid += 1 }
+      }
+
+      unit = Unit.all[rng.below(2)]
+      payout = if unit is :cent { in_cents } else { exact }
+      settled = payout.next
+      for name, payment in payout.payments {
+        sent.get_or_insert(name, 0) += payment.due().units
+        expect settled.advertisers[name].paid.units == sent[name]
+      }
+
+      again = world.larger_round(settled, step).payout(unit)
+      expect again.next == settled and again.payments.all((_, payment) => payment.due() == 0)
+    }
+  }
+
+  expect waiting >= 100 and held_back >= 20 and overpaid >= 100
 }
