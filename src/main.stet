@@ -1,5 +1,5 @@
 // reprice [LOG] --budgets FILE --rulings FILE [--settled FILE]
-//     [--by advertiser|day|placement|payment] [--save FILE]
+//     [--by advertiser|day|placement|payment] [--cents] [--save FILE]
 //
 // Drives the library from files. It prints nothing unless all of the input is accepted.
 import cli
@@ -10,6 +10,7 @@ import system
 import unix { Stderr }
 import ../auction { Auction }
 import ../billing { Budget }
+import ../payments { Unit }
 import ./report
 import ../repricing { Correction }
 import ../rounds { Round }
@@ -24,8 +25,11 @@ data Options {
   rulings: cli.File,         // the bidders, bids and views that are ruled invalid, as JSON
   settled: cli.File?,        // the settlement that the last round saved (default: an empty one)
   rows: Rows = :advertiser,  // what each row of the report is about
+  cents: Bool,               // pay in whole cents, and leave what's over for a later round
   save: cli.File?,           // a new file for the next settlement, which counts what's due as paid
-} where save is none or rows == :payment, "--save needs --by payment"
+}
+  where save is none or rows == :payment, "--save needs --by payment",
+    not cents or rows == :payment, "--cents needs --by payment"
 
 type Rows = advertiser | day | placement | payment
 
@@ -80,7 +84,8 @@ fn run(options: Options) -> Output {
 
   warning = surcharges.warning()
   if options.rows == :payment {
-    payout = round.payout() catch e { fail Refused { message: "{e}" } }
+    unit: Unit = if options.cents { :cent } else { :millionth }
+    payout = round.payout(unit) catch e { fail Refused { message: "{e}" } }
     return Output { report: report.by_payment(payout.payments), warning, next: payout.next }
   }
 
@@ -110,6 +115,13 @@ fn cannot_save(problem: io.Error) -> u8 {
   io.report(3, "reprice: the settlement wasn't saved: {problem}")
 }
 
+// `reject_repeats` only covers the options that take a value. What follows `--` isn't an option.
+fn is_repeated(flag: Str) -> Bool {
+  args = Env.args()
+  end = args.find_where(arg => arg.text() == "--") else args.size
+  args[..end].count(arg => arg.text() == flag) > 1
+}
+
 fn main() -> u8 {
   // No report is printed until its warning has been written.
   claim before io.with_stdout(_) {
@@ -127,6 +139,10 @@ fn main() -> u8 {
 
   // A second --rulings would otherwise replace the first, and its credits would be lost.
   options = cli.read<Options>("reprice", reject_repeats: true) catch e { return cli.report(e) }
+  if is_repeated("--cents") {
+    return cli.report(cli.invalid("reprice", "--cents was given twice"))
+  }
+
   if options.save is some(file) {
     is_taken = io.exists(file.path()) catch e { return cannot_save(e) }
     if is_taken {

@@ -7,8 +7,10 @@ import server/scenarios {
 }
 import ../auction { Amount, Bid, Money, Quality, Slot, largest_amount }
 import ../model { World, busy_world }
-import ../samples { a1, a2, ann_wins, auction_of, b1, january, lost, rulings_of, won }
-import ../settlement { SettledDay }
+import ../samples {
+  a1, a2, ann_wins, auction_of, b1, january, lost, odd_a1, odd_b1, rulings_of, won,
+}
+import ../settlement { Account, SettledDay }
 
 const demo_log: Str = embed "../demo/log.jsonl"
 const demo_budgets: Str = embed "../demo/budgets.json"
@@ -845,5 +847,135 @@ test "a run whose disk fails doesn't remove what another run has just saved" wit
     slow.close_input()
     expect slow.wait_for_exit(1m) == 3
     expect saved("one").advertisers["ann"].paid == 3.5
+  })
+}
+
+fn pay_in_cents(log: [Auction], rulings: Str, options: Str) -> CommandResult {
+  run_round(log, rulings, "--by payment --cents {options}")
+}
+
+fn only_row(row: Str) -> CommandResult {
+  CommandResult {
+    stdout: "advertiser,invalid_views,inflated_prices,credit,paid,due,overpaid\n{row}\n",
+  }
+}
+
+// Runs a scene in which the file "one" holds what a round in cents settles for a credit of 1.007.
+fn after_round_in_cents(scene: fn()) {
+  with_settlement(() => {
+    expect pay_in_cents([odd_a1()], bot_is_fraudulent, "--save one")
+      == only_row("ann,0.00,1.00,1.00,0.00,1.00,0.00")
+    scene()
+  })
+}
+
+test "--cents pays whole cents, saves the exact day, and has nothing due again" with scenarios {
+  after_round_in_cents(() => {
+    ann = saved("one").advertisers["ann"]
+    expect (ann.paid, ann.days[january(4)].inflated_prices) == (1, 1.007)
+    expect pay_in_cents([odd_a1()], bot_is_fraudulent, "--settled one")
+      == only_row("ann,0.00,1.00,1.00,1.00,0.00,0.00")
+  })
+}
+
+test "in cents, the days' fractions add up, and an overpayment stays paid" with scenarios {
+  own_bid = `{"invalid_bids":[{"auction":"a1","ad":"boots"}]}`
+  after_round_in_cents(() => {
+    expect pay_in_cents([odd_b1()], b1_is_invalid, "--settled one --save two")
+      == only_row("ann,2.00,1.01,3.01,1.00,2.01,0.00")
+    expect saved("two").advertisers["ann"].paid == 3.01
+
+    expect pay_in_cents([odd_a1()], own_bid, "--settled two --save three")
+      == only_row("ann,2.00,0.00,2.00,3.01,0.00,1.01")
+    expect saved("three").advertisers["ann"].paid == 3.01
+  })
+}
+
+test "a credit of less than a cent waits until it makes one" with scenarios {
+  c1 = ann_wins("c1", 1, [lost("bot", 1), lost("cy", 0.996)], day: 6)
+  after_round_in_cents(() => {
+    expect pay_in_cents([c1], bot_is_fraudulent, "--save small")
+      == only_row("ann,0.00,0.00,0.00,0.00,0.00,0.00")
+    ann = saved("small").advertisers["ann"]
+    expect (ann.paid, ann.days[january(6)].inflated_prices) == (0, 0.004)
+
+    expect pay_in_cents([c1], bot_is_fraudulent, "--settled one")
+      == only_row("ann,0.00,1.01,1.01,1.00,0.01,0.00")
+  })
+}
+
+test "a credit is rounded after its cap" with scenarios {
+  with_tool(() => {
+    write_file("budgets", `{"ann":{"daily":3.50}}`)
+    expect pay_in_cents([odd_a1()], bot_is_fraudulent, "")
+      == only_row("ann,0.00,0.50,0.50,0.00,0.50,0.00")
+  })
+}
+
+test "the largest credit can be paid in cents, and a larger one is still refused" with scenarios {
+  most = largest_amount
+  day = SettledDay { spent: most, budget: most, invalid_views: most, inflated_prices: 0 }
+  var large = Settlement.empty()
+  large.advertisers["ann"] = Account { paid: 0, days: Map.of_pairs([(january(4), day)]) }
+  tiny = ann_wins("c1", 1, [lost("bot", 1), lost("cy", 0.999999)], day: 6)
+  with_settlement(() => {
+    write_file("large", large.to_json())
+    expect pay_in_cents([], no_rulings, "--settled large")
+      == only_row("ann,9223372036854.77,0.00,9223372036854.77,0.00,9223372036854.77,0.00")
+    expect pay_in_cents([tiny], bot_is_fraudulent, "--settled large")
+      == refused(`the credit of "ann" adds up to more than 9,223,372,036,854.775807`)
+  })
+}
+
+test "a round in cents after an exact one neither lowers paid nor passes the credit"
+    with scenarios {
+  with_settlement(() => {
+    expect run_round([odd_a1()], bot_is_fraudulent, "--by payment --save exact")
+      == only_row("ann,0.000000,1.007000,1.007000,0.000000,1.007000,0.000000")
+    expect pay_in_cents([odd_a1()], no_rulings, "--settled exact --save same")
+      == only_row("ann,0.00,1.00,1.00,1.00,0.00,0.00")
+    expect read_file("same") == read_file("exact")
+
+    expect pay_in_cents([odd_b1()], b1_is_invalid, "--settled exact --save two")
+      == only_row("ann,2.00,1.01,3.01,1.00,2.00,0.00")
+    expect saved("two").advertisers["ann"].paid == 3.007
+  })
+}
+
+test "--cents needs --by payment, takes no value and is given once" with scenarios {
+  (options, message) = each(
+    ("--cents", "--cents needs --by payment"),
+    ("--cents --by advertiser", "--cents needs --by payment"),
+    ("--cents --by day", "--cents needs --by payment"),
+    ("--cents --by placement", "--cents needs --by payment"),
+    ("--cents --by payment --cents", "--cents was given twice"),
+    ("--cents=true --by payment", "--cents doesn't take a value"),
+  )
+  with_settlement(() => {
+    expect run_round([odd_a1()], bot_is_fraudulent, options)
+      == CommandResult { exit_code: 2, stderr: "reprice: {message} (see --help)\n" }
+  })
+}
+
+test "a log that's named --cents isn't taken for the option" with scenarios {
+  with_settlement(() => {
+    write_file("--cents", json.encode(odd_a1()))
+    expect pay_in_cents([], bot_is_fraudulent, "-- --cents")
+      == only_row("ann,0.00,1.00,1.00,0.00,1.00,0.00")
+  })
+}
+
+test "in cents, the warning and the refusals keep their exact amounts" with scenarios {
+  log = [ann_wins("a1", 2.000001, [lost("bob", 2)])]
+  with_settlement(() => {
+    expect pay_in_cents(log, no_rulings, "") == CommandResult {
+      ..only_row("ann,0.00,0.00,0.00,0.00,0.00,0.00"),
+      stderr: "reprice: warning: surcharges on 1 of 1 placements, 0.000001 in all, "
+        + "first in auction \"a1\"\n",
+    }
+
+    expect pay_in_cents(log, no_rulings, "--settled first") == refused(
+      `"ann" was settled for 2027-01-04, with 7.000000 spent, but the log has only 2.000001`
+    )
   })
 }

@@ -1,9 +1,10 @@
 // Writes a correction's results as CSV.
 import csv
+import ../auction { Amount }
 import ../billing { Bill }
 import ../charges { Charge }
 import ../ledger { Statement }
-import ../payments { Payment }
+import ../payments { Payment, Unit, one_cent }
 
 const bill_columns: List<Text> = [
   "billed", "invalid_views", "inflated_prices", "credit", "corrected",
@@ -112,5 +113,16 @@ fn bill_cells(bill: Bill) -> List<Text> {
 fn payment_cells(payment: Payment) -> List<Text> {
   credit = [payment.invalid_views, payment.inflated_prices, payment.credit()]
   balance = [payment.paid, payment.due(), payment.overpaid()]
-  credit.map(amount => amount.text()) + balance.map(amount => amount.text())
+  credit.map(amount => text_in(payment.unit, amount))
+    + balance.map(amount => text_in(payment.unit, amount))
+}
+
+type Cents = Decimal(2)
+
+// A payment's amounts are already whole numbers of its unit, so this drops only zeros.
+fn text_in(unit: Unit, amount: Amount) -> Text {
+  match unit {
+    :millionth => amount.text()
+    :cent => Cents.units(amount.units / one_cent.units).text()
+  }
 }
