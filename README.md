@@ -84,11 +84,30 @@ You may edit a settlement, to withdraw a ruling, mend a budget, or lower `paid` 
 
 Rounds have these limits:
 
-- **A ruling reprices a kept day only when that day's log is given again.** So does withdrawing one, and until then the day keeps its credit.
+- **A ruling reprices a kept day only when that day's log is given again.** So does withdrawing one, and until then the day keeps its credit, and any unpaid part of it stays due.
 - **The check on a settled day can't prove that the day is whole.** A log passes if late auctions make up for missing ones, or if it lacks the same ones as before.
 - **A settlement only knows the rounds that led to it.** Give each round the latest one, since two rounds on the same settlement can both find the same credit due. Rulings name auctions by id, so an id has to mean the same auction, on the same day, in every log.
 
 A settlement is held in memory. Reading and saving one with a million days adds about 1 to 3 seconds and up to 400 MB.
+
+### In whole cents
+A bank can't send a millionth, so `--cents` pays in whole cents. It needs `--by payment`, and without that the command prints no report and exits with 2. Here a third round has January 7, and no new ruling:
+
+    tmp/main demo/third_log.jsonl --budgets demo/budgets.json --rulings demo/later_rulings.json \
+      --settled tmp/round2.json --by payment --cents --save tmp/round3.json
+
+prints
+
+    advertiser,invalid_views,inflated_prices,credit,paid,due,overpaid
+    ann,1.00,3.50,4.50,4.00,0.50,0.00
+    bob,1.80,0.00,1.80,1.80,0.00,0.00
+    scam,0.00,0.00,0.00,0.00,0.00,0.00
+
+Ann's exact credit is now 4.507. The settlement keeps each day's exact amounts, so the 0.007 waits, and counts in later rounds.
+
+- `credit`, `invalid_views` and `paid` are each rounded down to a cent, and `inflated_prices` is the rest of the credit. A credit is rounded once, after all of its days are added up. `due` and `overpaid` come from the rounded `credit` and `paid`.
+- The settlement doesn't record the option, so any round may use it or not. The refusals and the warning are the same either way.
+- **A fraction of a cent that's already paid still counts,** though the row doesn't show it. A round without `--cents` can leave one. It stays in the saved `paid`, and `due` is a cent less if that cent would take the total past the exact credit. So with 1.007 paid and a credit of 3.013, 2.00 is due, and the next `paid` is 3.007. If you rounded earlier payments by hand, first edit `paid` to what was really sent.
 
 ## The library
 In your own project, run `stet add PATH_TO_THIS_FOLDER ads/repricing`. This prints `ann gets 2.500000`:
@@ -136,6 +155,8 @@ for advertiser, payment in payout.payments {
 
 Give `payout.next` to the next round. Its `to_json()` is the text to store, and `json.decode_strict<Settlement>` reads that back. `round.statements()` covers only this log, and refuses the same input as `payout`.
 
+To pay in whole cents, call `round.payout(:cent)`. Each payment then has the amounts that `--cents` prints, still as `Money` with six decimal places. Pay its `due()`, which can be a cent less than `credit() - paid`.
+
 A log's prices can add up to 9,223,372,036,854.775807, and `add` refuses an auction that would pass that. `Ledger.record`, `Ledger.record_all` and `Bill.total` fail with `TotalTooLarge` at the same limit.
 
 ## What's proved
@@ -163,9 +184,10 @@ These hold for any auctions, budgets and rulings that a `Correction` is given, a
 - There's a payment and a next account for each advertiser that was settled or had a placement, and for no other.
 - An advertiser's day in the log gets its spending, budget and credit from this log alone. Its other days are kept as they were, except that a fraudulent bidder has no credit on any day.
 - A credit is the sum of all of an advertiser's days. What that exceeds `paid` by is due, and is added to `paid`, and what it falls short by is overpaid.
-- No round pays anything that takes an advertiser's total above its credit, and no round lowers what it has been paid.
-- A round that's run again on the settlement that it made has nothing due. That it's accepted again is only tested.
-- Rounds on one log and its budgets end with the same credits as a single round with all their rulings. That those equal the totals of a plain `Correction` is only tested.
+- In cents, a payment's amounts are rounded as "In whole cents" says, and the next settlement's days stay exact. What's due is a whole number of cents, and nobody is left a cent or more short of its exact credit.
+- In cents or not, no round pays anything that takes an advertiser's exact total above its exact credit, and no round lowers what it has been paid.
+- A round that's run again on the settlement that it made has nothing due, if both runs are in cents or neither is. That it's accepted again is only tested.
+- Rounds on one log and its budgets end with the same credits as a single round with all their rulings, rounded as the last round is. That those equal the totals of a plain `Correction` is only tested.
 
 **Refusals**
 - `add` refuses an auction if its id was accepted before or its prices would pass the limit, and accepts every other. An auction that's refused changes nothing.
@@ -195,6 +217,6 @@ These hold for any auctions, budgets and rulings that a `Correction` is given, a
 - That a round's `statements` refuses the same input as its `payout`.
 - That a settlement reads back exactly from its JSON, and that equal settlements have the same bytes.
 - That `--save` never replaces a file and leaves none if it fails. The tests fail the disk at each step, cut the power, and run two saves at once.
-- Reading JSON, and the rest of the command: reading the files, passing them to the library, writing the CSV, escaping its names and the exit codes.
+- Reading JSON, and the rest of the command: reading the files, passing them and `--cents` to the library, writing the CSV with its decimal places, escaping its names and the exit codes.
 
-Prices, surcharges, bills and the warning are also compared with a plain model on generated logs. Those have discounts, surcharges, prices that were rounded down, slots out of order and minimum prices of 0. One test makes sure that each of these meets both a ruling and a cap. Runs of six rounds on overlapping logs are compared with a model too, with their refusals.
+Prices, surcharges, bills and the warning are also compared with a plain model on generated logs. Those have discounts, surcharges, prices that were rounded down, slots out of order and minimum prices of 0. One test makes sure that each of these meets both a ruling and a cap. Runs of six rounds on overlapping logs are compared with a model too, with their refusals, and so are the payments of runs that mix exact rounds with rounds in cents.

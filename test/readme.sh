@@ -1,5 +1,5 @@
 #!/bin/sh
-# Runs the two rounds in README.md as they're written there, and compares what they print.
+# Runs the three rounds in README.md as they're written there, and compares what they print.
 set -eu
 
 project=$(dirname "$0")/..
@@ -7,10 +7,12 @@ cp -R "$project/demo" demo
 mkdir tmp
 ln -s "$PROGRAM" tmp/main
 
-sed -n '/^## Paying in rounds/,/^\*\*Pay /s/^    //p' "$project/README.md" > shown
+sed -n -e '/^## Paying in rounds/,/^\*\*Pay /s/^    //p' \
+  -e '/^### In whole cents/,/^## /s/^    //p' "$project/README.md" > shown
 grep -e '--' shown > commands
-test "$(grep -c '^tmp/main ' commands)" = 2
+test "$(grep -c '^tmp/main ' commands)" = 3
 
 sh -e commands > out
 grep -v -e '--' shown | diff - out
 test -s tmp/round2.json
+grep -qF '"inflated_prices": 0.507000' tmp/round3.json
