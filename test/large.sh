@@ -56,6 +56,16 @@ test "$(grep -c ',0.003000,0.000000,0.003000,0.000000$' out)" = 200000
 test "$(grep -c ',0.003000,0.003000,0.000000,0.000000$' out)" = 200000
 cmp all again
 
+# In cents, each keeps the 0.003 that it was paid. If the bots had set 0.04, each credit would be
+# 0.039, and 0.03 more would be due.
+"$PROGRAM" many --budgets budgets --rulings bots --settled all --by payment --cents --save kept > out
+test "$(grep -c ',0.00,0.00,0.00,0.00,0.00,0.00$' out)" = 200000
+cmp all kept
+sed 's/:0.005,/:0.05,/; s/:0.004}/:0.04}/; s/:0.008,/:0.08,/' many |
+  "$PROGRAM" --budgets budgets --rulings bots --settled all --by payment --cents --save cents > out
+test "$(grep -c ',0.00,0.03,0.03,0.00,0.03,0.00$' out)" = 200000
+test "$(grep -c '"paid": 0.033000' cents)" = 200000
+
 # A fee of 5% in every price is warned of, and isn't refunded as inflation. Each day's views now cost
 # 42, the valid ones 37.80, and at their corrected prices 10.80.
 echo '{"ann":{"daily":100}}' > budgets
