@@ -26,16 +26,27 @@ pub type Payment {
   unpaid: Amount,  // What the exact credit exceeds the exact amount paid by.
 }
   claim @invalid_views.units + @inflated_prices.units <= largest_amount.units
+  claim if @unit is :millionth {
+    @unpaid.units == max(@invalid_views.units + @inflated_prices.units - @paid.units, 0)
+  }
 
 pub fn Payment.credit(self) -> Amount { @invalid_views + @inflated_prices }
 
 // This isn't `credit() - paid`, since `paid` may have lost a fraction of a cent that was really
 // paid. That fraction would be paid again, and could take the total past the credit.
-pub fn Payment.due(self) -> Amount { @unit.round_down(@unpaid) }
+pub fn Payment.due(self) -> Amount {
+  // In millionths, paying this brings the total paid up to the credit, and never past it.
+  claim if @unit is :millionth {
+    if @paid < @credit() { @paid + result == @credit() } else { result == 0 }
+  }
+
+  @unit.round_down(@unpaid)
+}
 
 // This isn't taken back, but later credits are set against it.
 pub fn Payment.overpaid(self) -> Amount {
   claim if @paid > @credit() { @paid - result == @credit() } else { result == 0 }
+  claim if @unit is :millionth { @paid + @due() - result == @credit() }
 
   max(@paid - @credit(), 0)
 }
