@@ -160,20 +160,20 @@ To pay in whole cents, call `round.payout(:cent)`. Each payment then has the amo
 A log's prices can add up to 9,223,372,036,854.775807, and `add` refuses an auction that would pass that. `Ledger.record`, `Ledger.record_all` and `Bill.total` fail with `TotalTooLarge` at the same limit.
 
 ## What's proved
-These hold for any auctions, budgets and rulings that a `Correction` is given, and any settlement that a `Round` is given.
+These hold for any auctions, budgets, rulings and settlement that the library is given. "Where the proofs stop", below, says what they leave out.
 
 **Prices**
 - Each placement that ran has exactly one charge, and an ad that wasn't shown has none. The statements are made from just those charges.
 - A correction never raises a price, and a valid placement never costs less than its minimum price before budget caps.
-- A recomputed price is the least that reaches the minimum and matches every valid rival's score. A rival is another advertiser's bid that reaches the placement's minimum and ranks below it.
-- Each charge's surcharge is how far its logged price is above its rule price, or else 0, whatever its outcome.
+- A recomputed price is the least that reaches the minimum and matches every valid rival's score. A score is an amount times its quality weight. A rival is another advertiser's bid that reaches the placement's minimum and ranks below the ad that was shown.
+- A placement's surcharge is how far its logged price is above its rule price, or else 0, even if its bid or view is invalid.
 - A valid bid with a valid view costs its recomputed price plus its surcharge, and never more than its logged price.
 - Unless its view is invalid, a placement's price never falls by more than taking out the invalid bids lowered the rule's price.
 - A valid bid's invalid view is free. An invalid bid keeps its logged price, and so does every placement of an auction that no ruling touches.
 
-**Bills and credits**
+**Bills and credits, for the days in the log**
 - An advertiser has a bill for each day on which it had an ad shown, and for no other. One that had none has no statement.
-- Each day's bill, before and after, is the sum of that day's charges, capped at its budget. A statement's total is the sum of its days. A correction raises neither.
+- Each day's bill, before and after the correction, is the sum of that day's charges, capped at its budget. A statement's total is the sum of its days. A correction raises neither.
 - Spending that the cap had forgiven is never refunded as well.
 - A credit's two parts add up to exactly what the bill fell by.
 - A credit for invalid views needs one of the advertiser's own views on that day to be ruled invalid. A credit for inflated prices needs someone else's invalid bid, in an auction where the advertiser won a valid view on that day.
@@ -181,26 +181,30 @@ These hold for any auctions, budgets and rulings that a `Correction` is given, a
 
 **Rounds**
 - The settlement's rulings apply along with the new ones, and the next settlement has exactly those.
-- There's a payment and a next account for each advertiser that was settled or had a placement, and for no other.
+- Each advertiser that was settled or had a placement has a payment and is in the next settlement, and no other is.
 - An advertiser's day in the log gets its spending, budget and credit from this log alone. Its other days are kept as they were, except that a fraudulent bidder has no credit on any day.
-- A credit is the sum of all of an advertiser's days. What that exceeds `paid` by is due, and is added to `paid`, and what it falls short by is overpaid.
+- An advertiser's credit is the sum of its days' credits. If that's above `paid`, the difference is due, and is added to the next `paid`. If it's below, the difference is overpaid.
 - In cents, a payment's amounts are rounded as "In whole cents" says, and the next settlement's days stay exact. What's due is a whole number of cents, and nobody is left a cent or more short of its exact credit.
-- In cents or not, no round pays anything that takes an advertiser's exact total above its exact credit, and no round lowers what it has been paid.
+- In cents or not, no round pays anything that takes an advertiser's total paid above its exact credit, and no round lowers that total.
 - A round that's run again on the settlement that it made has nothing due, if both runs are in cents or neither is. That it's accepted again is only tested.
-- Rounds on one log and its budgets end with the same credits as a single round with all their rulings, rounded as the last round is. That those equal the totals of a plain `Correction` is only tested.
+- If you start with no settlement and give every round the same log and budgets, you end with the same credits as a single round with all their rulings. That holds in cents too. That those credits equal the totals of a plain `Correction` is only tested.
 
 **Refusals**
-- `add` refuses an auction if its id was accepted before or its prices would pass the limit, and accepts every other. An auction that's refused changes nothing.
+- `add` refuses an auction if this log already has its id, or if its prices would pass the limit, and accepts every other. An auction that's refused changes nothing.
 - A correction's `statements` fails if a new ruling matches nothing in the log or a placement's day has no budget, and names such a ruling or day. Otherwise it succeeds.
-- A round's `payout` fails for those two faults, for a settled day that the log has without the advertiser's placements, at another budget or with less spent, and for a credit that would pass the limit. It fails for nothing else, and the settled day that it names is the first, by advertiser and then by day.
+- A round's `payout` fails for those two faults, for a credit that would pass the limit, and if the log disagrees with a settled day. It fails for nothing else.
+- A log disagrees with an advertiser's settled day if it has that day, but the advertiser has no placement on it, another budget, or less spent. The failure names the first such day, by advertiser and then by date.
 - The library's calculations never overflow or panic, even if you call a `Ledger` or `Bill.total` directly.
 
 **The command**
-- It has a warning exactly if one of the correction's charges has a surcharge, and then prints no report until a write to standard error has succeeded. What that write says is only tested.
-- It saves no settlement until the report has been printed, and changes no file in any other way.
+- If any placement has a surcharge, it prints no report until it has written to standard error. What it writes there, and that it otherwise writes nothing, is only tested.
+- It saves no settlement until the report has been printed, and changes no file in any other way. That it then does save one, and that the file holds this round's settlement, is only tested.
 
 ### Where the proofs stop
-- They begin with the values that the library is given, and, apart from the command's two rules, end with the charges, statements and payouts that it returns. They can't tell whether the log, the budgets and the settlement are true or the log has whole days, and they don't cover time or memory.
+- Apart from the command's two rules, they cover only the library, from the values that it's given to the ones that it returns. They don't cover time or memory.
+- They can't tell whether the log, the budgets and the settlement are true, or whether the log has whole days.
+- A kept day's credit is taken from the settlement on trust. It still counts if its ruling has been withdrawn, and a new ruling against another bidder doesn't raise it.
+- They don't rule out paying for an auction twice. That can happen if a round isn't given the latest settlement, or if a later log has the auction on another day, since a settlement doesn't record which auctions it covers.
 - They take it that the real auctions used this price rule. The model below shares that reading.
 - A `Ledger` that you use directly adds up and caps whatever you record. Only a `Correction` refuses repeats and unmatched rulings.
 - Two claims, on looking up whether a bid or a view is ruled invalid, only repeat their code. The model tests those lookups separately.
