@@ -25,3 +25,26 @@ NOTES.md's open question also shows in a report. With 1.007 paid and a credit of
 
 ### Also noticed
 README.md says that a settlement with a million days adds up to 400 MB. That fits 1,000 advertisers with 1,000 days each. 100,000 with ten days each took 450 MB, and a million with one day each took 690 MB.
+
+## 2027-01-09, at 99f3e36: no bug found
+
+This review looked where the one above didn't.
+
+### What was tried
+- **All four reports, on edited settlements.** 4,200 rounds in runs of six, with parts of days, and with `paid` lowered, rulings withdrawn and budgets mended in between. Every row, warning, saved settlement and refusal matched a separate model.
+- **Options and JSON.** Empty and missing values, the wrong file for an option, `null` at each level, keys repeated under an escape, other spellings of dates and amounts, and files joined together. Each was read exactly or refused.
+- **Names.** 112,000 names, including every mix of up to four of 14 awkward characters. No two gave the same cell, and their settlement read back and saved the same bytes.
+- **Interruptions.** Signals while the log was read, a pipe that stalled for 70 s, a connection that was reset, and limits on file size and open files. No run paid on part of its log, and none that failed left a file.
+- **Size.** A year of days for 75,000 advertisers saved as 4.6 GB and read back exactly, in about 20 s and 11 GB. 100,000 `by_day` budgets, or a name of a megabyte, took under 1 s.
+- **The library,** from another project: a payout partway through a log, going on after a refusal, a copied round, and 3,000 rounds in a row. Its claims prove there too.
+
+### For the owner to decide
+These follow the tickets, and README.md gives the rules behind them, so none counts as a bug. But each pays the wrong amount with exit code 0 and no warning, and the list above doesn't have them. They're listed worst first, and `a1` is as above.
+
+1. **A new fraud ruling earns nothing on kept days.** Settle `a1` with no rulings. Then rule Bot fraudulent, in a round whose log is a like auction on January 5. 1.007 is due, where the two days earn 2.014. With nightly logs, that leaves out all of a fraud but its last day, until someone gives the older logs again. Should a round with a new fraudulent bidder say how many kept days it didn't reprice?
+2. **A mended budget doesn't change its day's credit.** Settle `a1`, set `paid` back to 0 as after a failed payment, and mend the budget to 3 in both the settlement and the budgets. With an empty log, 1.007 is due. Her credit is really 0.007, as giving `a1` again shows, so 1.00 that the cap forgave is refunded. Mending a budget upwards underpays in the same way. README.md invites this edit, and says to give the log again only for rulings. Should it say so for budgets too?
+3. **A discount is set against the credit.** If Ann had a quarter off in `a1` and was charged 3, she gets 0.007. With the same discount and no Bot, she'd have paid about 0.755 less. Only prices above the rule get the warning. Do the real logs have discounts, and should those be warned of too?
+
+### Also noticed
+- The ticket at 3fa4cfd already settled the rules behind gaps 3, 4 and 6 of the review above: no real totals in the input, the skipped bids, and no refund for an invalid bid's invalid view.
+- NOTES.md says that a ' goes before a name. It can also go inside one, so `,=` is printed as `,'=`. That matters to anyone who matches the report's names to accounts.
