@@ -979,3 +979,17 @@ test "in cents, the warning and the refusals keep their exact amounts" with scen
     )
   })
 }
+
+const needs_a_start = "--by payment needs exactly one of --first and --settled"
+
+fn wrong_options(message: Str) -> CommandResult {
+  CommandResult { exit_code: 2, stderr: "reprice: {message} (see --help)\n" }
+}
+
+test "a round that forgets --settled doesn't pay everything again" with scenarios {
+  with_settlement(() => {
+    expect run_round([odd_a1()], bot_is_fraudulent, "--by payment --save again")
+      == wrong_options(needs_a_start)
+    expect read_file("again") is none
+  })
+}
