@@ -993,3 +993,22 @@ test "a round that forgets --settled doesn't pay everything again" with scenario
     expect read_file("again") is none
   })
 }
+
+test "any mix of options pays only if it says where the round starts" with scenarios {
+  by = each("", "--by advertiser", "--by day", "--by placement", "--by payment")
+  first = each("", "--first", "--first --first", "--first=true")
+  settled = each("", "--settled first")
+  extras = each("", "--cents", "--save next", "--cents --save next")
+  is_allowed = if by == "--by payment" {
+    (first, settled) == ("--first", "") or (first, settled) == ("", "--settled first")
+  } else {
+    first == "" and extras == ""
+  }
+
+  with_settlement(() => {
+    ran = run_round([a1(), a2()], bot_is_fraudulent, "{by} {first} {settled} {extras}")
+    expect ran.exit_code == if is_allowed { 0 } else { 2 }
+    expect ran.stdout.is_empty() == not is_allowed
+    expect (read_file("next") is not none) == (is_allowed and extras.contains("--save"))
+  })
+}
