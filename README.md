@@ -43,10 +43,10 @@ Amounts are for one view, in one currency. Amounts and weights are exact, with u
 A million auctions of eight bids each (780 MB) take about 5 seconds and 100 MB. `--by placement` also holds its whole report in memory. An auction's time grows with its bids times its placements, so one with 40,000 of each takes about 7 seconds.
 
 ## Paying in rounds
-A **settlement** carries one round to the next, so that no credit is paid twice. The first round needs none:
+A **settlement** carries one round to the next, so that no credit is paid twice. The first round has none, and says so with `--first`:
 
     tmp/main demo/log.jsonl --budgets demo/budgets.json --rulings demo/rulings.json \
-      --by payment --save tmp/round1.json
+      --first --by payment --save tmp/round1.json
 
 prints
 
@@ -71,6 +71,7 @@ Ann's January 4 is kept, and the settled ruling against `scam` gives her 0.50 mo
 
 **Pay the `due` column, and only if the command exits with 0.** The first three amounts cover all of an advertiser's days, and `paid` is from before this round. `overpaid` is what the credit falls short of `paid` by. It isn't taken back, but later credits are set against it.
 
+- `--by payment` needs exactly one of `--first` and `--settled`, and `--first` needs `--by payment`. Otherwise the command prints no report and exits with 2.
 - The settlement's rulings apply in every report, and needn't match the log. A new ruling has to. The other reports, and the warning, cover only this log.
 - Each advertiser's day in the log replaces the settled one, and other days are kept. A fraudulent bidder loses its credit on kept days too.
 - If the log has any auction on a settled day, each advertiser settled for that day needs a placement on it, the same budget, and at least as much spent. Otherwise the input is refused, naming the first such advertiser and day. So is a round in which a credit would pass the limit on a log's prices.
@@ -86,7 +87,7 @@ Rounds have these limits:
 
 - **A ruling reprices a kept day only when that day's log is given again.** So does withdrawing one, and until then the day keeps its credit, and any unpaid part of it stays due.
 - **The check on a settled day can't prove that the day is whole.** A log passes if late auctions make up for missing ones, or if it lacks the same ones as before.
-- **A settlement only knows the rounds that led to it.** Give each round the latest one, since two rounds on the same settlement can both find the same credit due. Rulings name auctions by id, so an id has to mean the same auction, on the same day, in every log.
+- **A settlement only knows the rounds that led to it.** Give each round the latest one, since two rounds on the same settlement can both find the same credit due. So can two rounds with `--first`. Rulings name auctions by id, so an id has to mean the same auction, on the same day, in every log.
 
 A settlement is held in memory. Reading and saving one with a million days adds about 1 to 3 seconds and up to 400 MB.
 
@@ -221,6 +222,6 @@ These hold for any auctions, budgets, rulings and settlement that the library is
 - That a round's `statements` refuses the same input as its `payout`.
 - That a settlement reads back exactly from its JSON, and that equal settlements have the same bytes.
 - That `--save` never replaces a file and leaves none if it fails. The tests fail the disk at each step, cut the power, and run two saves at once.
-- Reading JSON, and the rest of the command: reading the files, passing them and `--cents` to the library, writing the CSV with its decimal places, escaping its names and the exit codes.
+- Reading JSON, and the rest of the command: which options go together, reading the files, passing them and `--cents` to the library, writing the CSV with its decimal places, escaping its names and the exit codes.
 
 Prices, surcharges, bills and the warning are also compared with a plain model on generated logs. Those have discounts, surcharges, prices that were rounded down, slots out of order and minimum prices of 0. One test makes sure that each of these meets both a ruling and a cap. Runs of six rounds on overlapping logs are compared with a model too, with their refusals, and so are the payments of runs that mix exact rounds with rounds in cents.

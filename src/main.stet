@@ -1,4 +1,4 @@
-// reprice [LOG] --budgets FILE --rulings FILE [--settled FILE]
+// reprice [LOG] --budgets FILE --rulings FILE [--first | --settled FILE]
 //     [--by advertiser|day|placement|payment] [--cents] [--save FILE]
 //
 // Drives the library from files. It prints nothing unless all of the input is accepted.
@@ -23,13 +23,17 @@ data Options {
   log: cli.File?,            // one auction on each line, as JSON (default: standard input)
   budgets: cli.File,         // each advertiser's daily budget, as JSON
   rulings: cli.File,         // the bidders, bids and views that are ruled invalid, as JSON
-  settled: cli.File?,        // the settlement that the last round saved (default: an empty one)
+  first: Bool,               // there's no settlement yet, so nothing has been paid
+  settled: cli.File?,        // the settlement that the last round saved
   rows: Rows = :advertiser,  // what each row of the report is about
   cents: Bool,               // pay in whole cents, and leave what's over for a later round
   save: cli.File?,           // a new file for the next settlement, which counts what's due as paid
 }
   where save is none or rows == :payment, "--save needs --by payment",
-    not cents or rows == :payment, "--cents needs --by payment"
+    not cents or rows == :payment, "--cents needs --by payment",
+    not first or rows == :payment, "--first needs --by payment",
+    rows != :payment or first == (settled is none),
+    "--by payment needs exactly one of --first and --settled"
 
 type Rows = advertiser | day | placement | payment
 
@@ -139,8 +143,8 @@ fn main() -> u8 {
 
   // A second --rulings would otherwise replace the first, and its credits would be lost.
   options = cli.read<Options>("reprice", reject_repeats: true) catch e { return cli.report(e) }
-  if is_repeated("--cents") {
-    return cli.report(cli.invalid("reprice", "--cents was given twice"))
+  if ["--cents", "--first"].first_where(flag => is_repeated(flag)) is some(flag) {
+    return cli.report(cli.invalid("reprice", system.unquoted_line("{flag} was given twice")))
   }
 
   if options.save is some(file) {

@@ -27,6 +27,11 @@ fn with_tool(scene: fn()) {
   )
 }
 
+// The options that ask for this report when there's no settlement.
+fn first_report(rows: Rows) -> Text {
+  if rows == :payment { "--by payment --first" } else { "--by {rows.name}" }
+}
+
 fn refused(message: Str) -> CommandResult {
   CommandResult { exit_code: 1, stderr: "reprice: {message}\n" }
 }
@@ -153,7 +158,7 @@ test "a ruling or a day's budget that's listed twice is refused" with scenarios 
 }
 
 test "every report is refused for an unmatched ruling or a missing budget" with scenarios {
-  command = "log {files} --by {each(Rows.all).name}"
+  command = "log {files} {first_report(each(Rows.all))}"
   with_tool(() => {
     write_file("budgets", `{"ann":{"daily":5},"bob":{"daily":5},"scam":{}}`)
     expect run_command(command) == refused(`"scam" has no budget for 2027-01-05`)
@@ -242,7 +247,7 @@ fn expect_safe_and_exact(name: Str) {
     write_file("budgets", `{NAME:{"daily":1}}`.replace("NAME", quoted))
     write_file("rulings", `{}`)
     for rows in Rows.all {
-      stdout = run_command("{files} --by {rows.name}", input.replace("NAME", quoted)).stdout
+      stdout = run_command("{files} {first_report(rows)}", input.replace("NAME", quoted)).stdout
       expect stdout.chars.filter(char => char.is_unsafe_to_print()) == ['\n', '\n']
 
       cells = csv.rows(stdout, ',')[1]
@@ -423,7 +428,7 @@ test "every report has the warning, in the log's order, and a refusal has none" 
   stderr =
     `reprice: warning: surcharges on 2 of 3 placements, 1.750000 in all, first in auction "z9"`
       + "\n"
-  command = "{files} --by {rows.name}"
+  command = "{files} {first_report(rows)}"
   with_fraud(() => {
     expect run_command(command, log) == CommandResult { stdout, stderr }
     expect run_command(command, log + log)
@@ -451,7 +456,7 @@ fn expect_model_warning(world: World) {
     }
 
     for rows in Rows.all {
-      ran = run_command("{files} --by {rows.name}", input.join("\n"))
+      ran = run_command("{files} {first_report(rows)}", input.join("\n"))
       expect (ran.exit_code, ran.stderr) == (0, stderr)
     }
   }
@@ -573,7 +578,7 @@ fn ann_is_paid(amounts: [Amount]) -> CommandResult {
 
 test "with no settlement, all of a credit is due" with scenarios {
   with_settlement(() => {
-    expect run_round([a1(), a2()], bot_is_fraudulent, "--by payment")
+    expect run_round([a1(), a2()], bot_is_fraudulent, "--by payment --first")
       == ann_is_paid([0, 1, 1, 0, 1, 0])
   })
 }
@@ -690,7 +695,7 @@ fn pay(log: [Auction], rulings: Str, from: Str, to: Str) -> CommandResult {
 }
 
 fn pay_first_round(to: Str) -> CommandResult {
-  run_round([a1(), a2()], bot_is_fraudulent, "--by payment --save {to}")
+  run_round([a1(), a2()], bot_is_fraudulent, "--by payment --first --save {to}")
 }
 
 test "a round that's run again on what it saved has nothing due" with scenarios {
@@ -748,7 +753,7 @@ test "a name is saved exactly, and not as the report shows it" with scenarios {
   )
   with_settlement(() => {
     write_file("budgets", `{"=ann\n":{"daily":6}}`)
-    expect run_round(log, bot_is_fraudulent, "--by payment --save one").stdout.lines()[1..]
+    expect run_round(log, bot_is_fraudulent, "--by payment --first --save one").stdout.lines()[1..]
       == [`"'=ann\u{a}","0.000000","1.000000","1.000000","0.000000","1.000000","0.000000"`]
     expect saved("one").advertisers.keys() == [name]
     expect pay(log, bot_is_fraudulent, "one", "two").stdout.lines()[1..]
@@ -789,7 +794,7 @@ test "a missing folder exits with 3" with scenarios {
 
 test "nothing is saved if the report's reader has gone" with scenarios {
   with_tool(() => {
-    process = start_command("log {files} --by payment --save one")
+    process = start_command("log {files} --by payment --first --save one")
     process.close_output()
     expect process.wait_for_exit(1m) == 141
     expect read_file("one") is none
@@ -817,11 +822,11 @@ test "a disk that fails at any step of the save leaves no file" with scenarios {
 }
 
 test "a kill or a power cut leaves the whole settlement or none" with scenarios {
-  with_tool(() => check_all_or_nothing("log {files} --by payment --save one"))
+  with_tool(() => check_all_or_nothing("log {files} --by payment --first --save one"))
 }
 
 test "of two runs that save to one name at once, only one exits with 0" with scenarios {
-  command = "{files} --by payment --save one"
+  command = "{files} --by payment --first --save one"
   with_tool(() => {
     runs = [0, 1].map(_ => start_command(command))
     wait(1s)  // Both have now found that the name is free, and wait for the log.
@@ -837,7 +842,7 @@ test "of two runs that save to one name at once, only one exits with 0" with sce
 
 test "a run whose disk fails doesn't remove what another run has just saved" with scenarios {
   step = each(0..4)
-  command = "{files} --by payment --save one"
+  command = "{files} --by payment --first --save one"
   with_tool(() => {
     slow = start_command(command)
     wait(1s)
@@ -863,7 +868,7 @@ fn only_row(row: Str) -> CommandResult {
 // Runs a scene in which the file "one" holds what a round in cents settles for a credit of 1.007.
 fn after_round_in_cents(scene: fn()) {
   with_settlement(() => {
-    expect pay_in_cents([odd_a1()], bot_is_fraudulent, "--save one")
+    expect pay_in_cents([odd_a1()], bot_is_fraudulent, "--first --save one")
       == only_row("ann,0.00,1.00,1.00,0.00,1.00,0.00")
     scene()
   })
@@ -894,7 +899,7 @@ test "in cents, the days' fractions add up, and an overpayment stays paid" with 
 test "a credit of less than a cent waits until it makes one" with scenarios {
   c1 = ann_wins("c1", 1, [lost("bot", 1), lost("cy", 0.996)], day: 6)
   after_round_in_cents(() => {
-    expect pay_in_cents([c1], bot_is_fraudulent, "--save small")
+    expect pay_in_cents([c1], bot_is_fraudulent, "--first --save small")
       == only_row("ann,0.00,0.00,0.00,0.00,0.00,0.00")
     ann = saved("small").advertisers["ann"]
     expect (ann.paid, ann.days[january(6)].inflated_prices) == (0, 0.004)
@@ -907,7 +912,7 @@ test "a credit of less than a cent waits until it makes one" with scenarios {
 test "a credit is rounded after its cap" with scenarios {
   with_tool(() => {
     write_file("budgets", `{"ann":{"daily":3.50}}`)
-    expect pay_in_cents([odd_a1()], bot_is_fraudulent, "")
+    expect pay_in_cents([odd_a1()], bot_is_fraudulent, "--first")
       == only_row("ann,0.00,0.50,0.50,0.00,0.50,0.00")
   })
 }
@@ -930,7 +935,7 @@ test "the largest credit can be paid in cents, and a larger one is still refused
 test "a round in cents after an exact one neither lowers paid nor passes the credit"
     with scenarios {
   with_settlement(() => {
-    expect run_round([odd_a1()], bot_is_fraudulent, "--by payment --save exact")
+    expect run_round([odd_a1()], bot_is_fraudulent, "--by payment --first --save exact")
       == only_row("ann,0.000000,1.007000,1.007000,0.000000,1.007000,0.000000")
     expect pay_in_cents([odd_a1()], no_rulings, "--settled exact --save same")
       == only_row("ann,0.00,1.00,1.00,1.00,0.00,0.00")
@@ -948,8 +953,8 @@ test "--cents needs --by payment, takes no value and is given once" with scenari
     ("--cents --by advertiser", "--cents needs --by payment"),
     ("--cents --by day", "--cents needs --by payment"),
     ("--cents --by placement", "--cents needs --by payment"),
-    ("--cents --by payment --cents", "--cents was given twice"),
-    ("--cents=true --by payment", "--cents doesn't take a value"),
+    ("--cents --by payment --first --cents", "--cents was given twice"),
+    ("--cents=true --by payment --first", "--cents doesn't take a value"),
   )
   with_settlement(() => {
     expect run_round([odd_a1()], bot_is_fraudulent, options)
@@ -960,7 +965,7 @@ test "--cents needs --by payment, takes no value and is given once" with scenari
 test "a log that's named --cents isn't taken for the option" with scenarios {
   with_settlement(() => {
     write_file("--cents", json.encode(odd_a1()))
-    expect pay_in_cents([], bot_is_fraudulent, "-- --cents")
+    expect pay_in_cents([], bot_is_fraudulent, "--first -- --cents")
       == only_row("ann,0.00,1.00,1.00,0.00,1.00,0.00")
   })
 }
@@ -968,7 +973,7 @@ test "a log that's named --cents isn't taken for the option" with scenarios {
 test "in cents, the warning and the refusals keep their exact amounts" with scenarios {
   log = [ann_wins("a1", 2.000001, [lost("bob", 2)])]
   with_settlement(() => {
-    expect pay_in_cents(log, no_rulings, "") == CommandResult {
+    expect pay_in_cents(log, no_rulings, "--first") == CommandResult {
       ..only_row("ann,0.00,0.00,0.00,0.00,0.00,0.00"),
       stderr: "reprice: warning: surcharges on 1 of 1 placements, 0.000001 in all, "
         + "first in auction \"a1\"\n",
@@ -991,6 +996,20 @@ test "a round that forgets --settled doesn't pay everything again" with scenario
     expect run_round([odd_a1()], bot_is_fraudulent, "--by payment --save again")
       == wrong_options(needs_a_start)
     expect read_file("again") is none
+  })
+}
+
+test "--first needs --by payment and no settlement, takes no value and is given once"
+    with scenarios {
+  (options, message): (Text, Text) = each(
+    ("--first", "--first needs --by payment"),
+    ("--first --by day", "--first needs --by payment"),
+    ("--first --by payment --settled first", needs_a_start),
+    ("--first --by payment --first", "--first was given twice"),
+    ("--first=true --by payment", "--first doesn't take a value"),
+  )
+  with_settlement(() => {
+    expect run_round([odd_a1()], bot_is_fraudulent, options) == wrong_options(message)
   })
 }
 

@@ -36,7 +36,8 @@ test "$(grep -c ',invalid_view$' out)" = 20000
 # those of the whole log.
 sed 's/,"invalid_views".*/}/' rulings > bots
 sed 's/{"auction":"a[0-9]\{1,5\}","ad":"boots"},//g' rulings > later
-head -n 150000 log | "$PROGRAM" --budgets budgets --rulings bots --by payment --save one > out
+head -n 150000 log |
+  "$PROGRAM" --budgets budgets --rulings bots --first --by payment --save one > out
 grep -qx 'ann,0.000000,405.000000,405.000000,0.000000,405.000000,0.000000' out
 tail -n 100000 log |
   "$PROGRAM" --budgets budgets --rulings later --settled one --by payment --save two > out
@@ -50,7 +51,7 @@ awk 'BEGIN {
   for (i = 1; i <= 200000; i++) printf "%s\"ann%d\":{\"daily\":1}", (i > 1 ? "," : "{"), i
   print "}"
 }' > budgets
-"$PROGRAM" many --budgets budgets --rulings bots --by payment --save all > out
+"$PROGRAM" many --budgets budgets --rulings bots --first --by payment --save all > out
 test "$(grep -c ',0.003000,0.000000,0.003000,0.000000$' out)" = 200000
 "$PROGRAM" many --budgets budgets --rulings bots --settled all --by payment --save again > out
 test "$(grep -c ',0.003000,0.003000,0.000000,0.000000$' out)" = 200000

@@ -42,10 +42,10 @@ grep -qF 'no such file or folder' err
 # A link is never replaced or followed, even if it leads nowhere.
 mkdir rounds
 ln -s nowhere rounds/link
-expect_exit 2 "$demo/log.jsonl" --by payment --save rounds/link
+expect_exit 2 "$demo/log.jsonl" --by payment --first --save rounds/link
 test ! -s out
-expect_exit 2 "$demo/log.jsonl" --by payment --save rounds
-expect_exit 3 "$demo/log.jsonl" --by payment --save rounds/missing/next
+expect_exit 2 "$demo/log.jsonl" --by payment --first --save rounds
+expect_exit 3 "$demo/log.jsonl" --by payment --first --save rounds/missing/next
 
 # A full disk mustn't pass for a complete report.
 if [ -w /dev/full ]; then
@@ -65,12 +65,12 @@ if [ -w /dev/full ]; then
   # Nothing counts as paid unless its report and warning were written.
   code=0
   "$PROGRAM" --budgets "$demo/budgets.json" --rulings "$demo/rulings.json" "$demo/log.jsonl" \
-    --by payment --save rounds/next > /dev/full 2> err || code=$?
+    --by payment --first --save rounds/next > /dev/full 2> err || code=$?
   test "$code" = 3
 
   code=0
   "$PROGRAM" --budgets "$demo/budgets.json" --rulings "$demo/rulings.json" surcharged \
-    --by payment --save rounds/next > out 2> /dev/full || code=$?
+    --by payment --first --save rounds/next > out 2> /dev/full || code=$?
   test "$code" = 3
   test ! -s out
 fi
