@@ -1031,3 +1031,48 @@ test "any mix of options pays only if it says where the round starts" with scena
     expect (read_file("next") is not none) == (is_allowed and extras.contains("--save"))
   })
 }
+
+const a1_is_invalid = `{"invalid_views":[{"auction":"a1","ad":"boots"}]}`
+
+// An auction whose credit is 1.007 if bot is fraudulent.
+fn like_a1(id: Str, day: Int) -> Auction { Auction { ..odd_a1(), id, day: january(day) } }
+
+// An auction in which bot doesn't bid.
+fn honest(id: Str, day: Int) -> Auction { ann_wins(id, 3, [lost("bob", 3)], day) }
+
+fn pay_first(log: [Auction], rulings: Str, to: Str) -> CommandResult {
+  run_round(log, rulings, "--first --by payment --save {to}")
+}
+
+test "an auction that comes back on another day isn't paid again" with scenarios {
+  with_settlement(() => {
+    expect pay_first([odd_a1(), honest("c1", 6)], bot_is_fraudulent, "one")
+      == ann_is_paid([0, 1.007, 1.007, 0, 1.007, 0])
+    for rows in Rows.all {
+      expect run_round([like_a1("a1", 5)], no_rulings, "--settled one --by {rows.name}")
+        == refused(`auction "a1" was settled for 2027-01-04, but the log has it on 2027-01-05`)
+    }
+  })
+}
+
+test "an auction that reuses an id isn't refunded for the other's invalid view" with scenarios {
+  with_settlement(() => {
+    expect pay_first([odd_a1()], a1_is_invalid, "one") == ann_is_paid([4, 0, 4, 0, 4, 0])
+    expect pay([honest("a1", 6)], no_rulings, "one", "two")
+      == refused(`auction "a1" was settled for 2027-01-04, but the log has it on 2027-01-06`)
+    expect pay([honest("c1", 4)], no_rulings, "one", "two") == refused(
+      `"ann" was settled for 2027-01-04, with 4.000000 spent, but the log has only 3.000000`
+    )
+    expect read_file("two") is none
+  })
+}
+
+test "another auction can't take the place of one that was settled" with scenarios {
+  with_settlement(() => {
+    _ = pay_first([odd_a1(), honest("c1", 6)], bot_is_fraudulent, "one")
+    for rows in Rows.all {
+      expect run_round([like_a1("a2", 4)], no_rulings, "--settled one --by {rows.name}")
+        == refused(`auction "a1" was settled for 2027-01-04, but the log has that day without it`)
+    }
+  })
+}
