@@ -1,8 +1,10 @@
 // Compares the library with a slow, plain model on generated logs. Amounts are a few millionths and
 // there are few names, so that ties, rounding and caps all come up often.
 import random
+import time
 import ./auction { Auction, Bid, Money, Placement, Weight }
 import ./billing { Budget }
+import ./charges { Charge }
 import ./ledger { Statement }
 import ./payments { Unit }
 import ./repricing { Correction }
@@ -357,8 +359,14 @@ test "later rulings never lower a credit, unless they're against the advertiser'
 }
 
 // One round of payments on a world of four auctions: those that its log has, those whose rulings
-// come with it, and whether the fraudster's does.
-data Step { logged: [Bool; 4], ruled: [Bool; 4], names_fraudster: Bool, second_day_budget: Small }
+// come with it, whether the fraudster's does, and the day that the log gives each.
+data Step {
+  logged: [Bool; 4],
+  ruled: [Bool; 4],
+  names_fraudster: Bool,
+  second_day_budget: Small,
+  days: List<Few>,
+}
 
 // A day's spending, budget, invalid views and inflated prices.
 type ModelDay = (Int, Int, Int, Int)
@@ -374,6 +382,7 @@ data ModelSettlement {
 fn World.seen_by(self, step: Step, ruled: [Bool; 4], fraudster: Name?) -> World {
   var seen = World { ..self, fraudster, second_day_budget: step.second_day_budget }
   for number, edit round in seen.rounds {
+    round.day = step.days[number]
     if not step.logged[number] { round.entries.clear() }
     if not ruled[number] {
       for edit entry in round.entries { entry.ruled = :nothing }
@@ -419,7 +428,7 @@ fn ModelSettlement.run(edit self, world: World, step: Step) -> Map<Text, List<In
     var views = 0, prices = 0, has_row = false
     for day in 1..=3 {
       fresh = seen.model_day(name, day)
-      is_logged = [0, 1, 2, 3].any(at => step.logged[at] and world.rounds[at].day == day)
+      is_logged = [0, 1, 2, 3].any(at => step.logged[at] and step.days[at] == day)
       if is_logged and @days.get((name, day)) is some(settled) {
         agrees = fresh is some(now) and now.0 >= settled.0 and now.1 == settled.1
         if not agrees { fail ModelRefusal { name, day } }
@@ -449,15 +458,21 @@ fn ModelSettlement.run(edit self, world: World, step: Step) -> Map<Text, List<In
   rows
 }
 
-fn World.run_step(self, settled: Settlement, step: Step) -> settling.Payout {
+// Returns the step's round once its log is in, and the charges that it made.
+fn World.round_for(self, settled: Settlement, step: Step) -> (settling.Round, List<Charge>) {
   seen = @seen_by(step, step.ruled, if step.names_fraudster { @fraudster } else { none })
   (log, rulings) = seen.inputs()
   var round = settling.Round.new(settled, seen.budgets_by_name(), rulings)
+  var charges = List<Charge>()
   for number, auction in log {
-    if step.logged[number] { _ = round.add(auction) }
+    if step.logged[number] { charges.append(round.add(auction)) }
   }
 
-  round.payout()
+  (round, charges)
+}
+
+fn World.run_step(self, settled: Settlement, step: Step) -> settling.Payout {
+  @round_for(settled, step).0.payout()
 }
 
 fn some_auctions(edit rng: random.Rng, chances_in_three: Int) -> [Bool; 4] {
@@ -472,6 +487,7 @@ fn World.random_step(self, edit rng: random.Rng) -> Step {
     ruled: some_auctions(edit rng, 1),
     names_fraudster: rng.below(4) == 0,
     second_day_budget: if rng.below(8) == 0 { rng.below(13) } else { @second_day_budget },
+    days: @rounds.map(round => if rng.below(12) == 0 { 1 + rng.below(3) } else { round.day }),
   }
 }
 
@@ -524,6 +540,27 @@ test "rounds on overlapping logs match the model, and have nothing due if they'r
   }
 
   expect refused >= 100 and topped_up >= 100 and overpaid >= 100
+}
+
+test "however auctions move between logs, none earns a credit on two days" {
+  var earned_again = 0
+  for seed in 0..4_000 {
+    world = busy_world(seed)
+    var rng = random.new(seed + 8_000), settled = Settlement.empty()
+    var earned_on = Map<Text, time.Date>()
+    for _ in 0..6 {
+      (round, charges) = world.round_for(settled, world.random_step(edit rng))
+      payout = round.payout() catch _ { continue }
+      settled = payout.next
+      lowered = charges.filter(charge => charge.corrected_price < charge.placement.price)
+      earned_again += lowered.count(charge => earned_on.has(charge.auction))
+      for charge in lowered {
+        expect earned_on.get_or_insert(charge.auction, charge.day) == charge.day
+      }
+    }
+  }
+
+  expect earned_again >= 1_000
 }
 
 test "rounds on one log end with the same credits as one run with all their rulings" (

@@ -503,3 +503,31 @@ pub proof fn rounds_end_like_one_run(
     }
   }
 }
+
+// Whether the round lowered a price in this auction, and had it on this day.
+pub spec fn Round.credits(self, auction: Text, day: time.Date) -> Bool {
+  any charge in @correction.ledger.charges {
+    charge.auction == auction
+      and charge.day == day
+      and charge.corrected_price < charge.placement.price
+  }
+}
+
+// Whether each round has its payout, and began with the settlement that the one before it made.
+pub spec fn are_in_turn(rounds: [Round], payouts: [Payout], units: [Unit]) -> Bool {
+  rounds.size == payouts.size == units.size and every at, round in rounds {
+    round.is_payout(payouts[at], units[at]) and (at == 0 or round.settled == payouts[at - 1].next)
+  }
+}
+
+// However many rounds there are, and whatever their logs, no auction earns a credit on two days.
+pub proof fn no_auction_earns_on_two_days(rounds: [Round], payouts: [Payout], units: [Unit]) {
+  require are_in_turn(rounds, payouts, units)
+
+  claim every auction: Text, day: time.Date, other: time.Date {
+    if (any round in rounds { round.credits(auction, day) })
+        and any round in rounds { round.credits(auction, other) } {
+      day == other
+    }
+  }
+}
