@@ -20,6 +20,7 @@ README.md defines a placement's rule price and its surcharge.
 12. Rounds on one log and its budgets end with the same credits as one run with all their rulings.
 13. With `--cents`, what's due is always a whole number of cents.
 14. After a round in cents, nobody is left a cent or more short of its credit.
+15. From a first round on, if each round gets the latest settlement unedited, no auction earns a credit on two days.
 
 ## Other rules
 - An invalid bid that won keeps its logged price, even if its view is invalid too. That advertiser's other bids are corrected as usual, unless it's ruled fraudulent.
@@ -37,9 +38,11 @@ README.md defines a placement's rule price and its surcharge.
 - A control character, a line break or a direction mark in a name is printed as an escape, such as `\u{1b}`. Where a name already has `\u{`, that backslash is printed as `\u{5c}`.
 - The command refuses a ruling or a budget that's listed twice, and an option that's given twice.
 - A day is in the log if any auction is on it, even one in which no ad was shown.
-- An unmatched ruling or a missing budget is reported before a day that doesn't agree with the settlement, and that before a credit that's too large. Each is refused with any `--by`.
+- An unmatched ruling or a missing budget is reported before a day that doesn't agree with the settlement, that before a remembered auction that has moved or is missing, and that before a credit that's too large. Each is refused with any `--by`.
 - The limit on a credit applies after the round, so a settlement that's above it is accepted if the round brings it down.
-- A settlement's fields are all required, except those inside `rulings`, so a file that has lost its `paid` never counts as nothing paid.
-- An advertiser stays in the settlement for good, even with no credit.
-- A saved settlement has its names, days and rulings in order, so the order of the input doesn't change its bytes.
+- A settlement's fields are all required, except `auctions` and those inside `rulings`, so a file that has lost its `paid` never counts as nothing paid.
+- An advertiser stays in the settlement for good, even with no credit. So does a remembered auction, even if its ruling is withdrawn.
+- An auction with an invalid bid is remembered even if no ad was shown in it. A settled ruling on the view of an ad that wasn't shown doesn't make it remembered.
+- Auctions' ids are ordered as text, so `a10` comes before `a9`.
+- A saved settlement has its names, days, rulings and auctions in order, so the order of the input doesn't change its bytes.
 - `--save` takes a link or a folder to be a file that's already there. If a file appears while the command runs, it's kept, and the command exits with 3 after its report.

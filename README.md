@@ -75,21 +75,25 @@ Ann's January 4 is kept, and the settled ruling against `scam` gives her 0.50 mo
 - The settlement's rulings apply in every report, and needn't match the log. A new ruling has to. The other reports, and the warning, cover only this log.
 - Each advertiser's day in the log replaces the settled one, and other days are kept. A fraudulent bidder loses its credit on kept days too.
 - If the log has any auction on a settled day, each advertiser settled for that day needs a placement on it, the same budget, and at least as much spent. Otherwise the input is refused, naming the first such advertiser and day. So is a round in which a credit would pass the limit on a log's prices.
+- A settlement remembers, for good, the day of every auction with an invalid bid or view, whether or not it earned a credit. That includes each auction in which a fraudulent bidder bid. A log is refused if it has a remembered id on another day, or a remembered auction's day without that auction. The message names the first such auction by id, and its remembered day.
 - `--save` writes the next settlement once the whole report is printed, with what's due counted as paid. Without `--by payment`, or if the file is already there, the command prints no report and exits with 2. If saving fails, it exits with 3 and leaves no new file. A kill or a power cut during the save leaves the whole settlement or none, and may leave a hidden temporary file beside it.
 
-You may edit a settlement, to withdraw a ruling, mend a budget, or lower `paid` after a failed payment. It's checked as strictly as the other input, and refused if a day's credit is above its `budget`, or above `spent`, which is its logged prices before the cap. It looks like this:
+You may edit a settlement, to withdraw a ruling, mend a budget, change its `auctions`, or lower `paid` after a failed payment. It's checked as strictly as the other input, and refused if a day's credit is above its `budget`, or above `spent`, which is its logged prices before the cap. It looks like this:
 
     {"rulings": {"fraudulent_bidders": ["bot"]},
      "advertisers": {"ann": {"paid": 1, "days": {"2027-01-04":
-       {"spent": 7, "budget": 6, "invalid_views": 0, "inflated_prices": 1}}}}}
+       {"spent": 7, "budget": 6, "invalid_views": 0, "inflated_prices": 1}}}},
+     "auctions": {"a1": "2027-01-04"}}
 
 Rounds have these limits:
 
 - **A ruling reprices a kept day only when that day's log is given again.** So does withdrawing one, and until then the day keeps its credit, and any unpaid part of it stays due.
-- **The check on a settled day can't prove that the day is whole.** A log passes if late auctions make up for missing ones, or if it lacks the same ones as before.
-- **A settlement only knows the rounds that led to it.** Give each round the latest one, since two rounds on the same settlement can both find the same credit due. So can two rounds with `--first`. Rulings name auctions by id, so an id has to mean the same auction, on the same day, in every log.
+- **The check on a settled day can't prove that the day is whole.** A log passes if late auctions make up for missing ones, or if it lacks the same ones as before. Only the remembered auctions have to be there.
+- **A settlement only knows the rounds that led to it.** Give each round the latest one, since two rounds on the same settlement can both find the same credit due. So can two rounds with `--first`.
+- **Only the auctions in `auctions` are remembered.** A settlement without that field, as earlier versions saved, still opens and remembers none. Its auctions can be paid again on another day, until you give their own days' logs again. So can one whose entry you remove or change, since its old day keeps its credit.
+- **An id has to mean the same auction in every log,** since rulings name auctions by id. Another auction that takes a remembered id on the same day passes for the first.
 
-A settlement is held in memory. Reading and saving one with a million days adds about 1 to 3 seconds and up to 400 MB.
+A settlement is held in memory. Reading and saving one with a million days adds about 1 to 3 seconds and up to 400 MB. Each remembered auction adds its id and 22 bytes to the file, for good. A million with short ids add about 30 MB to the file, and 1 second and 200 MB to a round. The other reports hold them too, which takes about 80 MB for a million in the log.
 
 ### In whole cents
 A bank can't send a millionth, so `--cents` pays in whole cents. It needs `--by payment`, and without that the command prints no report and exits with 2. Here a third round has January 7, and no new ruling:
@@ -154,7 +158,7 @@ for advertiser, payment in payout.payments {
 }
 ```
 
-Give `payout.next` to the next round. Its `to_json()` is the text to store, and `json.decode_strict<Settlement>` reads that back. `round.statements()` covers only this log, and refuses the same input as `payout`.
+Give `payout.next` to the next round. Its `to_json()` is the text to store, and `json.decode_strict<Settlement>` reads that back. `round.statements()` covers only this log, and refuses the same input as `payout`. Both fail with `AuctionConflict` for a remembered auction that has moved or is missing.
 
 To pay in whole cents, call `round.payout(:cent)`. Each payment then has the amounts that `--cents` prints, still as `Money` with six decimal places. Pay its `due()`, which can be a cent less than `credit() - paid`.
 
@@ -187,14 +191,17 @@ These hold for any auctions, budgets, rulings and settlement that the library is
 - An advertiser's credit is the sum of its days' credits. If that's above `paid`, the difference is due, and is added to the next `paid`. If it's below, the difference is overpaid.
 - In cents, a payment's amounts are rounded as "In whole cents" says, and the next settlement's days stay exact. What's due is a whole number of cents, and nobody is left a cent or more short of its exact credit.
 - In cents or not, no round pays anything that takes an advertiser's total paid above its exact credit, and no round lowers that total.
+- The next settlement remembers the auctions that this one did, and those in the log with an invalid bid or view, each with its day, and no others.
+- If each round is given the settlement that the last one made, no auction has a price lowered on two days, however many rounds there are. Auctions are told apart by id.
 - A round that's run again on the settlement that it made has nothing due, if both runs are in cents or neither is. That it's accepted again is only tested.
 - If you start with no settlement and give every round the same log and budgets, you end with the same credits as a single round with all their rulings. That holds in cents too. That those credits equal the totals of a plain `Correction` is only tested.
 
 **Refusals**
 - `add` refuses an auction if this log already has its id, or if its prices would pass the limit, and accepts every other. An auction that's refused changes nothing.
 - A correction's `statements` fails if a new ruling matches nothing in the log or a placement's day has no budget, and names such a ruling or day. Otherwise it succeeds.
-- A round's `payout` fails for those two faults, for a credit that would pass the limit, and if the log disagrees with a settled day. It fails for nothing else.
+- A round's `payout` fails for those two faults, for a credit that would pass the limit, if the log disagrees with a settled day, and if it misplaces a remembered auction. It fails for nothing else.
 - A log disagrees with an advertiser's settled day if it has that day, but the advertiser has no placement on it, another budget, or less spent. The failure names the first such day, by advertiser and then by date.
+- A log misplaces a remembered auction if it has that id on another day, or that day without the id. The failure names the first such auction by id, and its remembered day.
 - The library's calculations never overflow or panic, even if you call a `Ledger` or `Bill.total` directly.
 
 **The command**
@@ -205,7 +212,7 @@ These hold for any auctions, budgets, rulings and settlement that the library is
 - Apart from the command's two rules, they cover only the library, from the values that it's given to the ones that it returns. They don't cover time or memory.
 - They can't tell whether the log, the budgets and the settlement are true, or whether the log has whole days.
 - A kept day's credit is taken from the settlement on trust. It still counts if its ruling has been withdrawn, and a new ruling against another bidder doesn't raise it.
-- They don't rule out paying for an auction twice. That can happen if a round isn't given the latest settlement, or if a later log has the auction on another day, since a settlement doesn't record which auctions it covers.
+- An auction can still be paid for twice if a round isn't given the latest settlement, if that settlement doesn't remember it because it was edited or saved by an earlier version, or if the auction comes back under another id.
 - They take it that the real auctions used this price rule. The model below shares that reading.
 - A `Ledger` that you use directly adds up and caps whatever you record. Only a `Correction` refuses repeats and unmatched rulings.
 - Two claims, on looking up whether a bid or a view is ruled invalid, only repeat their code. The model tests those lookups separately.
@@ -217,11 +224,11 @@ These hold for any auctions, budgets, rulings and settlement that the library is
 ## What's only tested
 - That the order of the log, and of an auction's bids, doesn't matter.
 - That later rulings never lower a credit, unless they're against the advertiser or its own bids.
-- The limit's exact value, and the wording of each refusal.
+- The limit's exact value, the wording of each refusal, and which comes first if the input has several faults.
 - The warning's wording, its counts, its total and which auction it names.
 - That a round's `statements` refuses the same input as its `payout`.
 - That a settlement reads back exactly from its JSON, and that equal settlements have the same bytes.
 - That `--save` never replaces a file and leaves none if it fails. The tests fail the disk at each step, cut the power, and run two saves at once.
 - Reading JSON, and the rest of the command: which options go together, reading the files, passing them and `--cents` to the library, writing the CSV with its decimal places, escaping its names and the exit codes.
 
-Prices, surcharges, bills and the warning are also compared with a plain model on generated logs. Those have discounts, surcharges, prices that were rounded down, slots out of order and minimum prices of 0. One test makes sure that each of these meets both a ruling and a cap. Runs of six rounds on overlapping logs are compared with a model too, with their refusals, and so are the payments of runs that mix exact rounds with rounds in cents.
+Prices, surcharges, bills and the warning are also compared with a plain model on generated logs. Those have discounts, surcharges, prices that were rounded down, slots out of order and minimum prices of 0. One test makes sure that each of these meets both a ruling and a cap. Runs of six rounds on overlapping logs, whose auctions sometimes move to another day, are compared with a model too, with their refusals, and so are the payments of runs that mix exact rounds with rounds in cents.

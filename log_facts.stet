@@ -27,6 +27,17 @@ pub spec fn has_auction(log: [Auction], id: Text) -> Bool {
   any auction in log { auction.id == id }
 }
 
+pub spec fn has_auction_on(log: [Auction], id: Text, day: time.Date) -> Bool {
+  any auction in log { auction.id == id and auction.day == day }
+}
+
+// Whether the log has this auction on that day, with an invalid bid or view.
+pub spec fn has_ruled_auction(log: [Auction], rulings: Rulings, id: Text, day: time.Date) -> Bool {
+  any auction in log {
+    auction.id == id and auction.day == day and rulings.apply_to(auction)
+  }
+}
+
 pub spec fn has_day(log: [Auction], day: time.Date) -> Bool {
   any auction in log { auction.day == day }
 }

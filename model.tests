@@ -368,6 +368,8 @@ data Step {
   days: List<Few>,
 }
 
+fn Step.has_day(self, day: Int) -> Bool { [0, 1, 2, 3].any(at => @logged[at] and @days[at] == day) }
+
 // A day's spending, budget, invalid views and inflated prices.
 type ModelDay = (Int, Int, Int, Int)
 
@@ -376,6 +378,7 @@ data ModelSettlement {
   fraudster: Name? = none,
   days: Map<(Name, Int), ModelDay> = Map(),
   paid: Map<Name, Int> = Map(),
+  remembered: [Int?; 4] = [none; 4],  // Each auction's day.
 }
 
 // The world as a step sees it. An auction that isn't in its log has no bids.
@@ -409,7 +412,7 @@ fn World.model_day(self, name: Name, day: Int) -> ModelDay? {
   (prices.sum(), @budget(name, day), billed - without_views, without_views - corrected)
 }
 
-data ModelRefusal { name: Name, day: Int }
+type ModelRefusal = disagrees(Name, Int) | misplaced(auction: Int, day: Int)
 
 // Returns each advertiser's invalid views, inflated prices, paid, due and overpaid.
 fn ModelSettlement.run(edit self, world: World, step: Step) -> Map<Text, List<Int>> {
@@ -428,10 +431,9 @@ fn ModelSettlement.run(edit self, world: World, step: Step) -> Map<Text, List<In
     var views = 0, prices = 0, has_row = false
     for day in 1..=3 {
       fresh = seen.model_day(name, day)
-      is_logged = [0, 1, 2, 3].any(at => step.logged[at] and step.days[at] == day)
-      if is_logged and @days.get((name, day)) is some(settled) {
+      if step.has_day(day) and @days.get((name, day)) is some(settled) {
         agrees = fresh is some(now) and now.0 >= settled.0 and now.1 == settled.1
-        if not agrees { fail ModelRefusal { name, day } }
+        if not agrees { fail ModelRefusal.disagrees(name, day) }
       }
 
       var latest = fresh else @days.get((name, day)) else continue
@@ -452,6 +454,19 @@ fn ModelSettlement.run(edit self, world: World, step: Step) -> Map<Text, List<In
       next.paid[name] - paid,
       next.paid[name] - views - prices,
     ]
+  }
+
+  for number, round in seen.rounds {
+    if @remembered[number] is some(day) {
+      is_misplaced = if step.logged[number] { round.day != day } else { step.has_day(day) }
+      if is_misplaced { fail ModelRefusal.misplaced(number, day) }
+    }
+
+    if round.entries.any(
+      entry => seen.is_invalid_bid(entry) or (entry.ruled is :view and entry.ran())
+    ) {
+      next.remembered[number] = round.day
+    }
   }
 
   self = next
@@ -492,6 +507,11 @@ fn World.random_step(self, edit rng: random.Rng) -> Step {
 }
 
 fn expect_model_days(settlement: Settlement, model: ModelSettlement) {
+  expect settlement.auctions.size == model.remembered.count(day => day is not none)
+  for number, remembered in model.remembered {
+    expect settlement.auctions.get("a{number}") == remembered.map(day => january(day))
+  }
+
   expect settlement.advertisers.values().sum(account => account.days.size) == model.days.size
   for (name, day), expected in model.days {
     account = settlement.advertisers[name.name]
@@ -508,16 +528,26 @@ fn expect_model_days(settlement: Settlement, model: ModelSettlement) {
 }
 
 test "rounds on overlapping logs match the model, and have nothing due if they're run again" {
-  var refused = 0, topped_up = 0, overpaid = 0
+  var refused = 0, misplaced = 0, topped_up = 0, overpaid = 0
   for seed in 0..4_000 {
     world = busy_world(seed)
     var rng = random.new(seed + 4_000), settled = Settlement.empty(), model = ModelSettlement {}
     for _ in 0..6 {
       step = world.random_step(edit rng)
       rows = model.run(world, step) catch refusal {
-        refused += 1
-        expect world.run_step(settled, step) fails settling.DayConflict { advertiser, day, .. }
-          and (advertiser, day) == (refusal.name.name, january(refusal.day))
+        match refusal {
+          :disagrees(name, date) => {
+            refused += 1
+            expect world.run_step(settled, step) fails settling.DayConflict { advertiser, day, .. }
+              and (advertiser, day) == (name.name, january(date))
+          }
+          :misplaced(number, date) => {
+            misplaced += 1
+            expect world.run_step(settled, step) fails settling.AuctionConflict { auction, day, .. }
+              and (auction, day) == ("a{number}", january(date))
+          }
+        }
+
         continue
       }
 
@@ -539,7 +569,7 @@ test "rounds on overlapping logs match the model, and have nothing due if they'r
     }
   }
 
-  expect refused >= 100 and topped_up >= 100 and overpaid >= 100
+  expect refused >= 100 and misplaced >= 100 and topped_up >= 100 and overpaid >= 100
 }
 
 test "however auctions move between logs, none earns a credit on two days" {

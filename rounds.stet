@@ -18,7 +18,8 @@ import ./ledger {
   logged_cost, valid_cost,
 }
 import ./log_facts {
-  has_any_placement, has_auction, has_day, has_placement, is_unmatched, logged_prices,
+  has_any_placement, has_auction, has_auction_on, has_day, has_placement, has_ruled_auction,
+  is_unmatched, logged_prices,
 }
 import ./payments { CreditTooLarge, Payment, Unit, payment_for }
 import ./repricing { BadLog, Correction, UnmatchedRuling, charges_follow_placements }
@@ -31,8 +32,14 @@ pub type Round {
   pub readonly settled: Settlement,
   pub readonly correction: Correction,
   days: Set<time.Date> = Set(),  // Those with any auction, even one in which no ad was shown.
+  auctions: Map<Text, time.Date> = Map(),  // The log's that are remembered, or are about to be.
 }
   claim every day: time.Date { @days.has(day) == has_day(@correction.log, day) }
+  claim every id: Text, day: time.Date {
+    (@auctions.get(id) == day)
+      == (has_ruled_auction(@correction.log, @correction.rulings, id, day)
+        or (@settled.auctions.has(id) and has_auction_on(@correction.log, id, day)))
+  }
 
 // There's a payment for each advertiser that was settled or had a placement. `next` counts what's
 // due as paid.
@@ -55,6 +62,21 @@ DayConflict is Shown {
     }
 
     "\"{@advertiser}\" was settled for {@day}, {details}"
+  }
+}
+
+// The log has a remembered auction on `logged_day` and not on its own `day`. If that's none, it has
+// the auction's day without the auction.
+pub data AuctionConflict { auction: Text, day: time.Date, logged_day: time.Date? }
+
+AuctionConflict is Shown {
+  fn text(self) -> Text {
+    details = match @logged_day {
+      some(other) => "it on {other}"
+      none => "that day without it"
+    }
+
+    "auction \"{@auction}\" was settled for {@day}, but the log has {details}"
   }
 }
 
@@ -81,6 +103,32 @@ pub spec fn Round.is_first_conflict(self, named: DayConflict) -> Bool {
     if advertiser < named.advertiser or (advertiser == named.advertiser and day < named.day) {
       not @has_conflict(advertiser, day)
     }
+  }
+}
+
+// Whether the log has this remembered auction or its day, and doesn't have it on that day.
+pub spec fn Round.misplaces(self, id: Text) -> Bool {
+  day = @settled.auctions.get(id) else return false
+
+  (has_auction(@correction.log, id) or has_day(@correction.log, day))
+    and not has_auction_on(@correction.log, id, day)
+}
+
+pub spec fn Round.is_first_misplaced(self, named: AuctionConflict) -> Bool {
+  @misplaces(named.auction)
+    and @settled.auctions.get(named.auction) == named.day
+    and every id: Text {
+      if id < named.auction { not @misplaces(id) }
+    }
+}
+
+// Whether these are the auctions that were remembered, and those of the log that have an invalid
+// bid or view, each with its day.
+pub spec fn Round.are_next_auctions(self, auctions: Map<Text, time.Date>) -> Bool {
+  every id: Text, day: time.Date {
+    (auctions.get(id) == day)
+      == (@settled.auctions.get(id) == day
+        or has_ruled_auction(@correction.log, @correction.rulings, id, day))
   }
 }
 
@@ -134,13 +182,15 @@ pub spec fn Round.is_paid_in(
 }
 
 pub spec fn Round.is_payout(self, payout: Payout, unit: Unit) -> Bool {
-  identical(payout.next.rulings, @correction.rulings) and every advertiser: Text {
-    if @settled.advertisers.has(advertiser) or has_any_placement(@correction.log, advertiser) {
-      @is_paid_in(payout.payments, payout.next.advertisers, advertiser, unit)
-    } else {
-      not payout.payments.has(advertiser) and not payout.next.advertisers.has(advertiser)
+  identical(payout.next.rulings, @correction.rulings)
+    and @are_next_auctions(payout.next.auctions)
+    and every advertiser: Text {
+      if @settled.advertisers.has(advertiser) or has_any_placement(@correction.log, advertiser) {
+        @is_paid_in(payout.payments, payout.next.advertisers, advertiser, unit)
+      } else {
+        not payout.payments.has(advertiser) and not payout.next.advertisers.has(advertiser)
+      }
     }
-  }
 }
 
 pub fn Round.new(
@@ -183,12 +233,16 @@ pub fn Round.add(edit self, auction: Auction) -> List<Charge> fails BadLog {
 
   charges = @correction.add(auction)
   @days.add(auction.day)
+  if @correction.rulings.apply_to(auction) or @settled.auctions.has(auction.id) {
+    @auctions[auction.id] = auction.day
+  }
+
   charges
 }
 
 // Returns the statements for this log alone. It refuses whatever `payout` does.
 pub fn Round.statements(self) -> Map<Text, Statement>
-    fails UnmatchedRuling | NoBudget | DayConflict | CreditTooLarge {
+    fails UnmatchedRuling | NoBudget | DayConflict | AuctionConflict | CreditTooLarge {
   claim if succeeds { @are_statements(result) }
 
   // No day is accepted with a conflict, and the first that has one is named.
@@ -198,8 +252,16 @@ pub fn Round.statements(self) -> Map<Text, Statement>
 
   claim if fails DayConflict(named) { @is_first_conflict(named) }
 
+  // No remembered auction is accepted on another day, or missing from its own.
+  claim if succeeds {
+    every id: Text { not @misplaces(id) }
+  }
+
+  claim if fails AuctionConflict(named) { @is_first_misplaced(named) }
+
   statements = @correction.statements()
   if @first_conflict() is some(conflict) { fail conflict }
+  if @first_misplaced() is some(conflict) { fail conflict }
 
   // One log's credits always fit, so only a settled advertiser's can be too large.
   for advertiser, _ in @settled.advertisers {
@@ -212,7 +274,7 @@ pub fn Round.statements(self) -> Map<Text, Statement>
 // Call this once the whole log is in. The payments are in whole units, but the next settlement
 // stays exact, so what's left over counts in later rounds.
 pub fn Round.payout(self, unit: Unit = :millionth) -> Payout
-    fails UnmatchedRuling | NoBudget | DayConflict | CreditTooLarge {
+    fails UnmatchedRuling | NoBudget | DayConflict | AuctionConflict | CreditTooLarge {
   claim if succeeds { @is_payout(result, unit) }
 
   // What's been paid never falls, and only rises to meet the credit.
@@ -269,6 +331,13 @@ pub fn Round.payout(self, unit: Unit = :millionth) -> Payout
 
   claim if fails DayConflict(named) { @is_first_conflict(named) }
 
+  // No remembered auction is accepted on another day, or missing from its own.
+  claim if succeeds {
+    every id: Text { not @misplaces(id) }
+  }
+
+  claim if fails AuctionConflict(named) { @is_first_misplaced(named) }
+
   statements = @statements()
   var advertisers = Set.of(@settled.advertisers.keys())
   advertisers.extend(statements.keys())
@@ -302,7 +371,13 @@ pub fn Round.payout(self, unit: Unit = :millionth) -> Payout
     fraud_earns_nothing(self, statements, account, name)
   }
 
-  Payout { payments, next: Settlement { rulings: @correction.rulings, advertisers: accounts } }
+  next = Settlement {
+    rulings: @correction.rulings,
+    advertisers: accounts,
+    auctions: @next_auctions(),
+  }
+
+  Payout { payments, next }
 }
 
 // A day in the log replaces the settled one, so if only part of it were given, its cap could
@@ -358,6 +433,56 @@ fn conflict_between(settled: SettledDay, in_log: SettledDay?) -> Conflict? {
   // More may have been spent, since auctions can arrive late.
   if fresh.spent < settled.spent { return :less_spent(settled.spent, fresh.spent) }
   none
+}
+
+// A day's credit stays in the settlement, so an auction that moved to another day would earn a
+// second one. And one that's missing from its day would lose its credit to whatever took its place.
+fn Round.first_misplaced(self) -> AuctionConflict? {
+  claim match result {
+    some(named) => @is_first_misplaced(named)
+    none => every id: Text { not @misplaces(id) }
+  }
+
+  var first: AuctionConflict? = none
+  for auction, day in @settled.auctions {
+    invariant if first is some(named) {
+      @misplaces(named.auction) and @settled.auctions.get(named.auction) == named.day
+    }
+
+    invariant every id: Text {
+      if @misplaces(id) and not _rest.has(id) { first is some(named) and named.auction <= id }
+    }
+
+    logged_day = @auctions.get(auction)
+    prove @misplaces(auction)
+      == not (logged_day == day or (logged_day is none and not @days.has(day)))
+    if logged_day == day or (logged_day is none and not @days.has(day)) { continue }
+    if first is not some(earlier) or auction < earlier.auction {
+      first = AuctionConflict { auction, day, logged_day }
+    }
+  }
+
+  first
+}
+
+fn Round.next_auctions(self) -> Map<Text, time.Date> {
+  claim if every id: Text { not @misplaces(id) } { @are_next_auctions(result) }
+
+  var auctions = copy @settled.auctions
+  for id, day in @auctions {
+    invariant every other: Text {
+      auctions.get(other)
+        == if @auctions.has(other) and not _rest.has(other) {
+          @auctions.get(other)
+        } else {
+          @settled.auctions.get(other)
+        }
+    }
+
+    auctions[id] = day
+  }
+
+  auctions
 }
 
 // The advertiser's days after this round, with what it had been paid before it.
@@ -499,6 +624,8 @@ pub proof fn rounds_end_like_one_run(
   } by {
     fresh_days_agree(only, last, advertiser)
     if at_once.next.advertisers.get(advertiser) is some(account) {
+      prove only.are_next_days(account.days, advertiser)
+      prove last.are_next_days(by_rounds.next.advertisers[advertiser].days, advertiser)
       same_days_same_credit(by_rounds.next.advertisers[advertiser], account)
     }
   }
@@ -529,5 +656,8 @@ pub proof fn no_auction_earns_on_two_days(rounds: [Round], payouts: [Payout], un
         and any round in rounds { round.credits(auction, other) } {
       day == other
     }
+  } by {
+    credits_are_remembered(rounds, payouts, units, auction, day)
+    credits_are_remembered(rounds, payouts, units, auction, other)
   }
 }

@@ -36,8 +36,11 @@ test "a first round's credit is due, and isn't due again" {
 
   day = SettledDay { spent: 7, budget: 6, invalid_views: 0, inflated_prices: 1 }
   ann = Account { paid: 1, days: Map.of_pairs([(january(4), day)]) }
-  expect first.next
-    == Settlement { rulings: rulings_of(["bot"]), advertisers: Map.of_pairs([("ann", ann)]) }
+  expect first.next == Settlement {
+    rulings: rulings_of(["bot"]),
+    advertisers: Map.of_pairs([("ann", ann)]),
+    auctions: Map.of_pairs([("a1", january(4))]),
+  }
 
   again = round_on(first.next, [a1(), a2()], rulings_of(["bot"])).payout()
   expect again.row() == [0, 1, 1, 1, 0, 0]
@@ -152,6 +155,53 @@ test "the first conflict is named, by advertiser and then by day" {
   empty_days = [5, 1, 4].map(day => auction_of("e{day}", [], day))
   expect refusal(round_on(settled, empty_days)).starts_with(`"ann" was settled for 2027-01-04`)
   expect refusal(round_on(settled, empty_days[..2])).starts_with(`"ann" was settled for 2027-01-05`)
+}
+
+test "an auction with an invalid bid or view is remembered, whether or not it earned a credit" {
+  log = [
+    ann_wins("view", 1, [], day: 1),
+    ann_wins("own", 1, [], day: 2),
+    auction_of("unshown", [lost("bot", 1)], day: 3),
+    ann_wins("honest", 1, [lost("bob", 1)]),
+  ]
+
+  var settled = Settlement.empty()
+  settled.rulings = rulings_of(views: [("honest", "bob")])  // That ad had no view.
+  rulings = rulings_of(["bot"], bids: [("own", "boots")], views: [("view", "boots")])
+  expect round_on(settled, log, rulings).payout().next.auctions
+    == Map.of_pairs([("view", january(1)), ("own", january(2)), ("unshown", january(3))])
+}
+
+test "an auction stays remembered after its ruling is withdrawn" {
+  var settled = first_payout().next
+  settled.rulings = Rulings {}
+  next = round_on(settled, [a1(), a2()]).payout().next
+  expect next.auctions == settled.auctions
+  expect round_on(next, [ann_wins("a1", 4, [], day: 5)]).payout() fails conflict
+    and conflict is AuctionConflict(named)
+    and named == AuctionConflict { auction: "a1", day: january(4), logged_day: january(5) }
+}
+
+test "the first auction that's moved or missing is named, by id" {
+  var settled = Settlement.empty()
+  settled.auctions = Map.of_pairs([("b", january(1)), ("a9", january(2)), ("a10", january(3))])
+  log = [auction_of("b", [], day: 2), auction_of("x", [], day: 3)]
+  expect refusal(round_on(settled, log))
+    == `auction "a10" was settled for 2027-01-03, but the log has that day without it`
+  expect refusal(round_on(settled, log[..1])).starts_with(`auction "a9" was settled for 2027-01-02`)
+  expect refusal(round_on(settled, [auction_of("b", [], day: 4)]))
+    == `auction "b" was settled for 2027-01-01, but the log has it on 2027-01-04`
+}
+
+test "that comes after a day that disagrees, and before a credit that's too large" {
+  most = largest_amount
+  day = SettledDay { spent: most, budget: most, invalid_views: most, inflated_prices: 0 }
+  var settled = Settlement.empty()
+  settled.advertisers["ann"] = Account { paid: 0, days: Map.of([1, 2], at => (january(at), day)) }
+  settled.auctions["a1"] = january(3)
+  expect round_on(settled, [a1(), auction_of("x", [], day: 1)]).payout() fails DayConflict { .. }
+  expect round_on(settled, [a1()]).payout() fails AuctionConflict { .. }
+  expect round_on(settled, []).payout() fails CreditTooLarge { .. }
 }
 
 test "an auction that's refused doesn't put its day in the log" {

@@ -51,6 +51,26 @@ pub spec fn Ruling.matches(self, auction: Auction) -> Bool {
   }
 }
 
+// Whether the auction has an invalid bid or view. An ad that wasn't shown has no view.
+pub fn Rulings.apply_to(self, auction: Auction) -> Bool {
+  claim result == any ruling: Ruling { @has(ruling) and ruling.matches(auction) }
+
+  prove every bid in auction.bids {
+    named = AdInAuction { auction: auction.id, ad: bid.ad }
+    @has(:bidder(bid.advertiser)) == @fraudulent_bidders.has(bid.advertiser)
+      and @has(:bid(named)) == @invalid_bids.has(named)
+      and @has(:view(named)) == @invalid_views.has(named)
+      and Ruling.bidder(bid.advertiser).matches(auction)
+      and Ruling.bid(named).matches(auction)
+      and (bid.placement is none or Ruling.view(named).matches(auction))
+  }
+
+  auction.bids.any(bid => {
+    @is_invalid_bid(auction.id, bid)
+      or (bid.placement is not none and @is_invalid_view(auction.id, bid))
+  })
+}
+
 // Returns one of the rulings, or none if there aren't any.
 pub fn Rulings.first(self) -> Ruling? {
   claim match result {

@@ -1,5 +1,6 @@
-// What one round of rulings hands to the next: the rulings so far, each advertiser's corrected days
-// and what it has been paid. Users may edit its file, so these types refuse what can't be right.
+// What one round of rulings hands to the next: the rulings so far, the auctions that they applied
+// to, each advertiser's corrected days and what it has been paid. Users may edit its file, so these
+// types refuse what can't be right.
 pub module
 
 import json { Json }
@@ -17,9 +18,16 @@ pub data SettledDay {
   where inflated_prices <= spent - invalid_views, "the credit is above what was spent",
     inflated_prices <= budget - invalid_views, "the credit is above the budget"
 
-// No field here has a default, since a file that had lost one would pay the same credit again.
+// Only `auctions` has a default, since a file that had lost another field would pay the same credit
+// again.
 pub data Account { paid: Amount, days: Map<time.Date, SettledDay> }
-pub data Settlement { rulings: Rulings, advertisers: Map<Text, Account> }
+
+pub data Settlement {
+  rulings: Rulings,
+  advertisers: Map<Text, Account>,
+  // The day of each auction that had an invalid bid or view, by its id. Older files don't have it.
+  auctions: Map<Text, time.Date> = Map(),
+}
 
 pub Settlement is Json { is_saved = true }
 
@@ -57,5 +65,6 @@ pub fn Settlement.to_json(self) -> Text {
     advertisers[name] = Account { paid: account.paid, days }
   }
 
-  json.encode(Settlement { rulings: @rulings.sorted(), advertisers })
+  auctions = Map.of(@auctions.keys().sorted(), id => (id, @auctions[id]))
+  json.encode(Settlement { rulings: @rulings.sorted(), advertisers, auctions })
 }

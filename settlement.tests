@@ -76,5 +76,7 @@ test "a settlement's text doesn't depend on its order" (settlement: Settlement) 
     backward.advertisers[name] = Account { paid: account.paid, days }
   }
 
+  backward.auctions =
+    Map.of(settlement.auctions.keys().reversed(), id => (id, settlement.auctions[id]))
   expect backward.to_json() == settlement.to_json()
 }

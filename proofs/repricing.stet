@@ -85,3 +85,25 @@ proof fn charges_have_bids(charges: [Charge], log: [Auction], rulings: Rulings) 
   start = charges.size - shown.size
   charges_have_bids(charges[..start], log[..log.size - 1], rulings)
 }
+
+pub proof fn lower_prices_have_rulings(charges: [Charge], log: [Auction], rulings: Rulings) {
+  require are_charges_for_log(charges, log, rulings)
+
+  claim every charge in charges {
+    if charge.corrected_price < charge.placement.price {
+      log_facts.has_ruled_auction(log, rulings, charge.auction, charge.day)
+    }
+  }
+
+  charges_have_bids(charges, log, rulings)
+  prove every auction in log {
+    every bid in auction.bids {
+      every charge in charges {
+        if is_charge_for(charge, bid, auction, rulings)
+            and charge.corrected_price < charge.placement.price {
+          rulings.apply_to(auction)
+        }
+      }
+    }
+  }
+}

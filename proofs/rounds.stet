@@ -128,3 +128,34 @@ proof fn same_auction_same_charges(
     prove ours.has(:view(named)) == theirs.has(:view(named))
   }
 }
+
+// The last settlement has the day of each auction that earned a credit in any of the rounds.
+proof fn credits_are_remembered(
+  rounds: [Round],
+  payouts: [Payout],
+  units: [Unit],
+  auction: Text,
+  day: time.Date,
+) {
+  require are_in_turn(rounds, payouts, units)
+
+  claim if any round in rounds { round.credits(auction, day) } {
+    payouts[rounds.size - 1].next.auctions.get(auction) == day
+  }
+
+  last = rounds.last() else return
+  before = rounds.size - 1
+  credits_are_remembered(rounds[..before], payouts[..before], units[..before], auction, day)
+  credit_needs_a_ruling(last, auction, day)
+  prove last.are_next_auctions(payouts[before].next.auctions)
+}
+
+proof fn credit_needs_a_ruling(round: Round, id: Text, day: time.Date) {
+  claim if round.credits(id, day) {
+    has_ruled_auction(round.correction.log, round.correction.rulings, id, day)
+  }
+
+  repricing.lower_prices_have_rulings(
+    round.correction.ledger.charges, round.correction.log, round.correction.rulings,
+  )
+}

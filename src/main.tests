@@ -553,7 +553,8 @@ const b1_is_invalid = `{"invalid_views":[{"auction":"b1","ad":"boots"}]}`
 // What a first round on a1 and a2 settles, if bot is fraudulent.
 const first_settlement = `{"rulings": {"fraudulent_bidders": ["bot"]},`
   + `"advertisers": {"ann": {"paid": 1, "days": {"2027-01-04":`
-  + `{"spent": 7, "budget": 6, "invalid_views": 0, "inflated_prices": 1}}}}}`
+  + `{"spent": 7, "budget": 6, "invalid_views": 0, "inflated_prices": 1}}}},`
+  + `"auctions": {"a1": "2027-01-04"}}`
 
 // Runs a scene in which Ann's budget is 6, and that settlement is in the file "first".
 fn with_settlement(scene: fn()) {
@@ -647,6 +648,8 @@ test "a settlement is checked as strictly as the other input" with scenarios {
     (`"paid": 1`, `"paid": 1, "paid": 0`, "advertisers.ann.paid: appears twice"),
     (`"paid": 1,`, "", "advertisers.ann.paid: is needed"),
     (`"ann": {`, `"ann": {"paid": 0, "days": {}}, "ann": {`, "advertisers.ann: appears twice"),
+    (`"a1": "2027-01-04"`, `"a1": "2027-02-30"`, "auctions.a1: must be a date, such as 2026-01-02"),
+    (`"a1": `, `"a1": "2027-01-05", "a1": `, "auctions.a1: appears twice"),
     (`["bot"]`, `["bot", "bot"]`, "rulings.fraudulent_bidders[1]: appears twice"),
   )
   with_settlement(() => {
@@ -1074,5 +1077,34 @@ test "another auction can't take the place of one that was settled" with scenari
       expect run_round([like_a1("a2", 4)], no_rulings, "--settled one --by {rows.name}")
         == refused(`auction "a1" was settled for 2027-01-04, but the log has that day without it`)
     }
+  })
+}
+
+test "a remembered auction may come again on its day, and any other may move" with scenarios {
+  log = [odd_a1(), honest("c1", 6)]
+  options = "--settled one --by payment"
+  with_settlement(() => {
+    _ = pay_first(log, bot_is_fraudulent, "one")
+    expect saved("one").auctions == Map.of_pairs([("a1", january(4))])
+    expect run_round(log, no_rulings, options) == ann_is_paid([0, 1.007, 1.007, 1.007, 0, 0])
+    expect run_round([odd_a1(), like_a1("a2", 4)], no_rulings, options)
+      == ann_is_paid([0, 0.014, 0.014, 1.007, 0, 0.993])
+    expect run_round([honest("c1", 7)], no_rulings, options)
+      == ann_is_paid([0, 1.007, 1.007, 1.007, 0, 0])
+  })
+}
+
+test "a settlement without auctions opens, and remembers them from then on" with scenarios {
+  older = `{"rulings": {"fraudulent_bidders": ["bot"], "invalid_bids": [], "invalid_views": []},`
+    + `"advertisers": {"ann": {"paid": 1.007000, "days": {"2027-01-04": {"spent": 4.000000,`
+    + `"budget": 6.000000, "invalid_views": 0.000000, "inflated_prices": 1.007000}}}}}`
+  with_settlement(() => {
+    write_file("older", older)
+    _ = pay([], no_rulings, "older", "same")
+    expect read_file("same") is some(text) and text.contains(`"auctions": {}`)
+
+    expect pay([odd_a1()], no_rulings, "older", "next")
+      == ann_is_paid([0, 1.007, 1.007, 1.007, 0, 0])
+    expect saved("next").auctions == Map.of_pairs([("a1", january(4))])
   })
 }

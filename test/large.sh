@@ -45,6 +45,14 @@ grep -qx 'ann,10.000000,540.000000,550.000000,405.000000,145.000000,0.000000' ou
 "$PROGRAM" log --budgets budgets --rulings rulings --settled two --by payment > out
 grep -qx 'ann,20.000000,540.000000,560.000000,550.000000,10.000000,0.000000' out
 
+# Every auction so far is remembered, so none can come back a day late.
+test "$(grep -c '^    "a[0-9]*": "2027-01-' two)" = 200000
+code=0
+tail -n 1 log | sed 's/2027-01-20/2027-01-21/' |
+  "$PROGRAM" --budgets budgets --rulings bots --settled two --by payment > out 2> err || code=$?
+test "$code" = 1
+grep -qF 'auction "a199999" was settled for 2027-01-20, but the log has it on 2027-01-21' err
+
 # With an advertiser for each auction, the settlement has 200,000 of them, and none is paid twice.
 awk -F ann '{ print $1 "ann" NR $2 }' log > many
 awk 'BEGIN {
