@@ -1108,3 +1108,46 @@ test "a settlement without auctions opens, and remembers them from then on" with
     expect saved("next").auctions == Map.of_pairs([("a1", january(4))])
   })
 }
+
+fn kept_days_warning(details: Str) -> Text {
+  "reprice: warning: kept days not repriced for a new fraudulent bidder: {details}\n"
+}
+
+// Runs a scene in which the file "one" settles January 3 and 4, with no rulings.
+fn before_late_ruling(scene: fn()) {
+  with_settlement(() => {
+    expect pay_first([like_a1("z1", 3), odd_a1()], no_rulings, "one")
+      == ann_is_paid([0, 0, 0, 0, 0, 0])
+    expect read_file("one") is some(text) and text.contains(`"auctions": {}`)
+    scene()
+  })
+}
+
+test "a late fraud ruling warns of the kept days that it didn't reprice" with scenarios {
+  log = [like_a1("z1", 3), odd_a1(), like_a1("b1", 5)]
+  options = "--settled one --by payment"
+  stderr = kept_days_warning("2, from 2027-01-03 to 2027-01-04")
+  before_late_ruling(() => {
+    expect run_round(log[2..], bot_is_fraudulent, options)
+      == CommandResult { ..ann_is_paid([0, 1.007, 1.007, 0, 1.007, 0]), stderr }
+    expect pay_in_cents(log[2..], bot_is_fraudulent, "--settled one")
+      == CommandResult { ..only_row("ann,0.00,1.00,1.00,0.00,1.00,0.00"), stderr }
+    expect run_round(log[2..], bot_is_fraudulent, "--settled one --by day").stderr == ""
+
+    expect run_round(log[1..], bot_is_fraudulent, options) == CommandResult {
+      ..ann_is_paid([0, 2.014, 2.014, 0, 2.014, 0]),
+      stderr: kept_days_warning("1, from 2027-01-03 to 2027-01-03"),
+    }
+
+    expect run_round(log, bot_is_fraudulent, options) == ann_is_paid([0, 3.021, 3.021, 0, 3.021, 0])
+  })
+}
+
+test "the next round pays for those days if it has their logs, with no warning" with scenarios {
+  before_late_ruling(() => {
+    _ = pay([like_a1("b1", 5)], bot_is_fraudulent, "one", "two")
+    expect pay([like_a1("z1", 3), odd_a1()], bot_is_fraudulent, "two", "three")
+      == ann_is_paid([0, 3.021, 3.021, 1.007, 2.014, 0])
+    expect saved("three").auctions.keys() == ["a1", "b1", "z1"]
+  })
+}
