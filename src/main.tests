@@ -1151,3 +1151,71 @@ test "the next round pays for those days if it has their logs, with no warning" 
     expect saved("three").auctions.keys() == ["a1", "b1", "z1"]
   })
 }
+
+type Early = Int where 1 <= it <= 5
+
+// Whether a bidder's fraud is in the settlement, in the rulings file, in both or in neither.
+type Known = never_ruled | settled | repeated | new
+
+// Ann and Bob are each settled for some days. The log has some, each with both of them shown.
+data LateRound {
+  settled_days: [List<Early>; 2],
+  logged_days: List<Early>,
+  bot: Known,
+  bob: Known,
+  has_surcharge: Bool,
+  has_invalid_view: Bool,
+}
+
+test "any round's payments warn of just the settled dates that a new fraud didn't reach" (
+  late: LateRound,
+) with scenarios {
+  var settled = Settlement.empty(), rulings = Rulings {}
+  kept = SettledDay { spent: 0.5, budget: 6, invalid_views: 0, inflated_prices: 0 }
+  for at, name in ["ann", "bob"] {
+    days = Map.of(late.settled_days[at], day => (january(day), kept))
+    settled.advertisers[name] = Account { paid: 0, days }
+  }
+
+  for (name, known) in [("bot", late.bot), ("bob", late.bob)] {
+    if known is :settled | :repeated { settled.rulings.fraudulent_bidders.add(name) }
+    if known is :repeated | :new { rulings.fraudulent_bidders.add(name) }
+  }
+
+  bids = [shown("ann", 5, 1, 4), shown("bob", 4, 2, 1), lost("bot", 1)]
+  var log = Set.of(late.logged_days).keys().map(day => auction_of("a{day}", bids, day))
+  log.push(
+    ann_wins(
+      "last",
+      if late.has_surcharge { 5 } else { 4 },
+      [lost("bob", 4), lost("bot", 1)],
+      day: 9,
+    )
+  )
+  if late.has_invalid_view { rulings.add_all(rulings_of(views: [("last", "boots")])) }
+
+  missed = [1, 2, 3, 4, 5].filter(day => {
+    late.settled_days.any(days => days.has(day)) and not late.logged_days.has(day)
+  })
+
+  with_tool(() => {
+    write_file("budgets", `{"ann":{"daily":6},"bob":{"daily":6}}`)
+    write_file("settled", settled.to_json())
+    for rows in Rows.all {
+      var stderr = ""
+      if late.has_surcharge {
+        stderr += "reprice: warning: surcharges on 1 of {2 * log.size - 1} placements, "
+          + "1.000000 in all, first in auction \"last\"\n"
+      }
+
+      if rows == :payment and (late.bot is :new or late.bob is :new) and not missed.is_empty() {
+        stderr += kept_days_warning(
+          "{missed.size}, from 2027-01-0{missed[0]} to 2027-01-0{missed[missed.size - 1]}"
+        )
+      }
+
+      ran = run_round(log, json.encode(rulings), "--settled settled --by {rows.name}")
+      expect (ran.exit_code, ran.stderr) == (0, stderr)
+    }
+  })
+}
