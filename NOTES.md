@@ -21,6 +21,7 @@ README.md defines a placement's rule price and its surcharge.
 13. With `--cents`, what's due is always a whole number of cents.
 14. After a round in cents, nobody is left a cent or more short of its credit.
 15. From a first round on, if each round gets the latest settlement unedited, no auction earns a credit on two days.
+16. If a new fraudulent bidder leaves any settled date unrepriced, the command never prints payments without the warning.
 
 ## Other rules
 - An invalid bid that won keeps its logged price, even if its view is invalid too. That advertiser's other bids are corrected as usual, unless it's ruled fraudulent.
@@ -37,6 +38,7 @@ README.md defines a placement's rule price and its surcharge.
 - A name that a spreadsheet would run as a formula is printed with a ' before it.
 - A control character, a line break or a direction mark in a name is printed as an escape, such as `\u{1b}`. Where a name already has `\u{`, that backslash is printed as `\u{5c}`.
 - The command refuses a ruling or a budget that's listed twice, and an option that's given twice.
+- A date is settled if any advertiser has it among its `days`, even a fraudulent one. One that's only in `auctions` has nothing to reprice, and isn't warned of.
 - A day is in the log if any auction is on it, even one in which no ad was shown.
 - An unmatched ruling or a missing budget is reported before a day that doesn't agree with the settlement, that before a remembered auction that has moved or is missing, and that before a credit that's too large. Each is refused with any `--by`.
 - The limit on a credit applies after the round, so a settlement that's above it is accepted if the round brings it down.

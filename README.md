@@ -72,11 +72,17 @@ Ann's January 4 is kept, and the settled ruling against `scam` gives her 0.50 mo
 **Pay the `due` column, and only if the command exits with 0.** The first three amounts cover all of an advertiser's days, and `paid` is from before this round. `overpaid` is what the credit falls short of `paid` by. It isn't taken back, but later credits are set against it.
 
 - `--by payment` needs exactly one of `--first` and `--settled`, and `--first` needs `--by payment`. Otherwise the command prints no report and exits with 2.
-- The settlement's rulings apply in every report, and needn't match the log. A new ruling has to. The other reports, and the warning, cover only this log.
+- The settlement's rulings apply in every report, and needn't match the log. A new ruling has to. The other reports, and the warning of surcharges, cover only this log.
 - Each advertiser's day in the log replaces the settled one, and other days are kept. A fraudulent bidder loses its credit on kept days too.
 - If the log has any auction on a settled day, each advertiser settled for that day needs a placement on it, the same budget, and at least as much spent. Otherwise the input is refused, naming the first such advertiser and day. So is a round in which a credit would pass the limit on a log's prices.
 - A settlement remembers, for good, the day of every auction with an invalid bid or view, whether or not it earned a credit. That includes each auction in which a fraudulent bidder bid. A log is refused if it has a remembered id on another day, or a remembered auction's day without that auction. The message names the first such auction by id, and its remembered day.
 - `--save` writes the next settlement once the whole report is printed, with what's due counted as paid. Without `--by payment`, or if the file is already there, the command prints no report and exits with 2. If saving fails, it exits with 3 and leaves no new file. A kill or a power cut during the save leaves the whole settlement or none, and may leave a hidden temporary file beside it.
+
+A kept day isn't repriced, so a late fraud ruling can underpay. With `--by payment`, if a fraudulent bidder is new to the settlement and any settled date isn't in the log, the command writes:
+
+    reprice: warning: kept days not repriced for a new fraudulent bidder: 2, from 2027-01-03 to 2027-01-04
+
+It counts each such date once, whoever was settled on it, and gives the earliest and the latest. **Give those days' logs again,** in this round or a later one. **The warning comes only in the round in which the bidder is new,** so note the dates. A bidder that you add to the settlement by hand is never new. This warning follows any about surcharges, and behaves in the same way.
 
 You may edit a settlement, to withdraw a ruling, mend a budget, change its `auctions`, or lower `paid` after a failed payment. It's checked as strictly as the other input, and refused if a day's credit is above its `budget`, or above `spent`, which is its logged prices before the cap. It looks like this:
 
@@ -111,7 +117,7 @@ prints
 Ann's exact credit is now 4.507. The settlement keeps each day's exact amounts, so the 0.007 waits, and counts in later rounds.
 
 - `credit`, `invalid_views` and `paid` are each rounded down to a cent, and `inflated_prices` is the rest of the credit. A credit is rounded once, after all of its days are added up. `due` and `overpaid` come from the rounded `credit` and `paid`.
-- The settlement doesn't record the option, so any round may use it or not. The refusals and the warning are the same either way.
+- The settlement doesn't record the option, so any round may use it or not. The refusals and the warnings are the same either way.
 - **A fraction of a cent that's already paid still counts,** though the row doesn't show it. A round without `--cents` can leave one. It stays in the saved `paid`, and `due` is a cent less if that cent would take the total past the exact credit. So with 1.007 paid and a credit of 3.013, 2.00 is due, and the next `paid` is 3.007. If you rounded earlier payments by hand, first edit `paid` to what was really sent.
 
 ## The library
@@ -158,7 +164,7 @@ for advertiser, payment in payout.payments {
 }
 ```
 
-Give `payout.next` to the next round. Its `to_json()` is the text to store, and `json.decode_strict<Settlement>` reads that back. `round.statements()` covers only this log, and refuses the same input as `payout`. Both fail with `AuctionConflict` for a remembered auction that has moved or is missing.
+Give `payout.next` to the next round. Its `to_json()` is the text to store, and `json.decode_strict<Settlement>` reads that back. `round.statements()` covers only this log, and refuses the same input as `payout`. Both fail with `AuctionConflict` for a remembered auction that has moved or is missing. `round.unrepriced_days()` lists the dates behind the warning of kept days, earliest first, so look at it once the log is in.
 
 To pay in whole cents, call `round.payout(:cent)`. Each payment then has the amounts that `--cents` prints, still as `Money` with six decimal places. Pay its `due()`, which can be a cent less than `credit() - paid`.
 
@@ -193,6 +199,7 @@ These hold for any auctions, budgets, rulings and settlement that the library is
 - In cents or not, no round pays anything that takes an advertiser's total paid above its exact credit, and no round lowers that total.
 - The next settlement remembers the auctions that this one did, and those in the log with an invalid bid or view, each with its day, and no others.
 - If each round is given the settlement that the last one made, no auction has a price lowered on two days, however many rounds there are. Auctions are told apart by id.
+- If a fraudulent bidder is new to the settlement, `unrepriced_days` has each settled date that isn't in the log, once and in order, and no other. Otherwise it's empty.
 - A round that's run again on the settlement that it made has nothing due, if both runs are in cents or neither is. That it's accepted again is only tested.
 - If you start with no settlement and give every round the same log and budgets, you end with the same credits as a single round with all their rulings. That holds in cents too. That those credits equal the totals of a plain `Correction` is only tested.
 
@@ -205,11 +212,11 @@ These hold for any auctions, budgets, rulings and settlement that the library is
 - The library's calculations never overflow or panic, even if you call a `Ledger` or `Bill.total` directly.
 
 **The command**
-- If any placement has a surcharge, it prints no report until it has written to standard error. What it writes there, and that it otherwise writes nothing, is only tested.
+- If any placement has a surcharge, it prints no report until it has written to standard error. Nor does it print payments until then, if a new fraudulent bidder leaves a settled date unrepriced. What it writes there, and that it otherwise writes nothing, is only tested.
 - It saves no settlement until the report has been printed, and changes no file in any other way. That it then does save one, and that the file holds this round's settlement, is only tested.
 
 ### Where the proofs stop
-- Apart from the command's two rules, they cover only the library, from the values that it's given to the ones that it returns. They don't cover time or memory.
+- Apart from the command's rules above, they cover only the library, from the values that it's given to the ones that it returns. They don't cover time or memory.
 - They can't tell whether the log, the budgets and the settlement are true, or whether the log has whole days.
 - A kept day's credit is taken from the settlement on trust. It still counts if its ruling has been withdrawn, and a new ruling against another bidder doesn't raise it.
 - An auction can still be paid for twice if a round isn't given the latest settlement, if that settlement doesn't remember it because it was edited or saved by an earlier version, or if the auction comes back under another id.
@@ -225,10 +232,11 @@ These hold for any auctions, budgets, rulings and settlement that the library is
 - That the order of the log, and of an auction's bids, doesn't matter.
 - That later rulings never lower a credit, unless they're against the advertiser or its own bids.
 - The limit's exact value, the wording of each refusal, and which comes first if the input has several faults.
-- The warning's wording, its counts, its total and which auction it names.
+- The warnings' wording and order, their counts, and the total, the auction and the dates that they name.
+- That giving the unrepriced days' logs again makes up what a late fraud ruling underpaid.
 - That a round's `statements` refuses the same input as its `payout`.
 - That a settlement reads back exactly from its JSON, and that equal settlements have the same bytes.
 - That `--save` never replaces a file and leaves none if it fails. The tests fail the disk at each step, cut the power, and run two saves at once.
 - Reading JSON, and the rest of the command: which options go together, reading the files, passing them and `--cents` to the library, writing the CSV with its decimal places, escaping its names and the exit codes.
 
-Prices, surcharges, bills and the warning are also compared with a plain model on generated logs. Those have discounts, surcharges, prices that were rounded down, slots out of order and minimum prices of 0. One test makes sure that each of these meets both a ruling and a cap. Runs of six rounds on overlapping logs, whose auctions sometimes move to another day, are compared with a model too, with their refusals, and so are the payments of runs that mix exact rounds with rounds in cents.
+Prices, surcharges, bills and the warning of surcharges are also compared with a plain model on generated logs. Those have discounts, surcharges, prices that were rounded down, slots out of order and minimum prices of 0. One test makes sure that each of these meets both a ruling and a cap. Runs of six rounds on overlapping logs, whose auctions sometimes move to another day, are compared with a model too, with their refusals, and so are the payments of runs that mix exact rounds with rounds in cents.

@@ -7,7 +7,7 @@ import ./billing { Budget }
 import ./charges { Charge }
 import ./ledger { Statement }
 import ./payments { Unit }
-import ./repricing { Correction }
+import ./repricing { Correction, UnmatchedRuling }
 import ./rounds as settling
 import ./rulings { AdInAuction, Rulings }
 import ./samples { auction_of, january }
@@ -593,6 +593,34 @@ test "however auctions move between logs, none earns a credit on two days" {
   expect earned_again >= 1_000
 }
 
+test "giving the unrepriced days' logs again makes up all that a late fraud ruling underpaid" {
+  var underpaid = 0
+  for seed in 0..2_000 {
+    world = busy_world(seed)
+    (log, all) = world.inputs()
+    nights = [1, 2, 3].map(day => log.filter(auction => auction.day == january(day)))
+    fraud = Rulings { fraudulent_bidders: all.fraudulent_bidders }
+    earlier = world.round_on(Settlement.empty(), nights[0] + nights[1], Rulings {}).payout()
+    late = world.round_on(earlier.next, nights[2], fraud)
+    paid = late.payout() catch UnmatchedRuling(_) { continue }
+
+    missed = log.filter(auction => late.unrepriced_days().has(auction.day))
+    payments = world.round_on(paid.next, missed, Rulings {}).payout().payments
+    for name, statement in world.correct(log, fraud) {
+      expect payments[name].credit() == statement.total.credit()
+      if payments[name].due() > 0 { underpaid += 1 }
+    }
+  }
+
+  expect underpaid >= 50
+}
+
+fn World.round_on(self, settled: Settlement, log: [Auction], rulings: Rulings) -> settling.Round {
+  var round = settling.Round.new(settled, @budgets_by_name(), rulings)
+  for auction in log { _ = round.add(auction) }
+  round
+}
+
 test "rounds on one log end with the same credits as one run with all their rulings" (
   world: World,
   rounds_by_ruling: List<Few>,
@@ -617,9 +645,7 @@ fn expect_rounds_match_one_run(world: World, rounds_by_ruling: [Few]) {
 
   var settled = Settlement.empty(), credits = Map<Text, (Money, Money)>()
   for rulings in dealt {
-    var round = settling.Round.new(settled, world.budgets_by_name(), rulings)
-    for auction in log { _ = round.add(auction) }
-    payout = round.payout()
+    payout = world.round_on(settled, log, rulings).payout()
     settled = payout.next
     for name, payment in payout.payments {
       credits[name] = (payment.invalid_views, payment.inflated_prices)

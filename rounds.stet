@@ -132,6 +132,16 @@ pub spec fn Round.are_next_auctions(self, auctions: Map<Text, time.Date>) -> Boo
   }
 }
 
+// Whether someone is settled for this date, the log doesn't have it, and a fraudulent bidder is new
+// to the settlement.
+pub spec fn Round.leaves_unrepriced(self, day: time.Date) -> Bool {
+  (any _, account in @settled.advertisers { account.days.has(day) })
+    and not has_day(@correction.log, day)
+    and any name in @correction.rulings.fraudulent_bidders {
+      not @settled.rulings.fraudulent_bidders.has(name)
+    }
+}
+
 // Whether these are all of the advertiser's days after the round. Those in the log are fresh, and
 // the others are kept, but with no credit for a fraudulent bidder.
 pub spec fn Round.are_next_days(self, days: Map<time.Date, SettledDay>, advertiser: Text) -> Bool {
@@ -378,6 +388,20 @@ pub fn Round.payout(self, unit: Unit = :millionth) -> Payout
   }
 
   Payout { payments, next }
+}
+
+// If a fraudulent bidder is new to the settlement, returns the settled dates that aren't in the
+// log, earliest first. Their credits may be too low until their logs are given again. Later rounds
+// don't return them, since the bidder is no longer new.
+pub fn Round.unrepriced_days(self) -> List<time.Date> {
+  claim every day: time.Date { result.has(day) == @leaves_unrepriced(day) }
+  claim every at in 1..result.size { result[at - 1] < result[at] }
+
+  if @settled.rulings.fraudulent_bidders.has_all(@correction.rulings.fraudulent_bidders) {
+    return []
+  }
+
+  @settled.days().difference(@days).keys().sorted()
 }
 
 // A day in the log replaces the settled one, so if only part of it were given, its cap could

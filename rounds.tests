@@ -83,6 +83,20 @@ test "so does one that was added to the settlement by hand, and isn't in the log
   expect round_on(settled, []).payout().row() == [0, 0, 0, 4, 0, 4]
 }
 
+test "a new fraudulent bidder leaves each settled date that the log lacks unrepriced" {
+  both = auction_of("c1", [won("ann", 5, 1, 2), won("bob", 2, 2, 1)], day: 9)
+  only_bob = auction_of("c2", [won("bob", 5, 1, 1)], day: 1)
+
+  // It's remembered, but has nothing to reprice.
+  unshown = auction_of("c3", [lost("cy", 1)], day: 2)
+  settled =
+    round_on(Settlement.empty(), [both, a1(), only_bob, unshown], rulings_of(["cy"])).payout().next
+  expect round_on(settled, [a1()], rulings_of(["bot"])).unrepriced_days()
+    == [january(1), january(9)]
+  expect round_on(settled, [a1()], rulings_of(["cy"], bids: [("a1", "bot")])).unrepriced_days()
+    == []
+}
+
 test "a late auction can use up the room that a credit had under the cap" {
   log = [a1(), a2(), ann_wins("a3", 0.5, [])]
   expect round_on(first_payout().next, log).payout().row() == [0, 0.5, 0.5, 1, 0, 0.5]

@@ -53,6 +53,17 @@ pub spec fn Settlement.day(self, advertiser: Text, day: time.Date) -> SettledDay
   (try @advertisers.get(advertiser)).days.get(day)
 }
 
+// The dates that any advertiser is settled for.
+pub fn Settlement.days(self) -> Set<time.Date> {
+  claim every day: time.Date {
+    result.has(day) == any _, account in @advertisers { account.days.has(day) }
+  }
+
+  var days = Set<time.Date>()
+  for _, account in @advertisers { days.extend(account.days.keys()) }
+  days
+}
+
 // The settlement that a first round begins with.
 pub fn Settlement.empty() -> Settlement { Settlement { rulings: Rulings {}, advertisers: Map() } }
 

@@ -7,6 +7,7 @@ import file_changes
 import io
 import json { Json }
 import system
+import time
 import unix { Stderr }
 import ../auction { Auction }
 import ../billing { Budget }
@@ -42,8 +43,13 @@ Options is cli.Cli { log as "LOG", rows as "--by" }
 // The input could be read, but something in it is wrong.
 data Refused { message: Text }
 
-// Only a report of payments has a next settlement.
-data Output { report: Text, warning: Text?, next: Settlement? }
+// Only a report of payments has a warning about kept days, or a next settlement.
+data Output {
+  report: Text,
+  surcharge_warning: Text?,
+  kept_days_warning: Text? = none,
+  next: Settlement? = none,
+}
 
 fn read_json<T: Json + Owned>(label: Str, file: cli.File) -> T {
   contents = io.read(file.path())
@@ -54,11 +60,25 @@ fn read_json<T: Json + Owned>(label: Str, file: cli.File) -> T {
   }
 }
 
+// Returns none if there are no days. They have to be in order.
+fn kept_days_warning(days: [time.Date]) -> Text? {
+  earliest = try days.first()
+  latest = try days.last()
+  "kept days not repriced for a new fraudulent bidder: {days.size}, from {earliest} to {latest}"
+}
+
 fn run(options: Options) -> Output {
-  // There's a warning exactly if some placement has a surcharge.
+  // There's a warning of surcharges exactly if some placement has one.
   claim if succeeds {
     last Correction.statements(corrected) returned _
-      and (result.warning is not none) == has_surcharge(corrected.ledger.charges)
+      and (result.surcharge_warning is not none) == has_surcharge(corrected.ledger.charges)
+  }
+
+  // Payments come with a warning of kept days exactly if a new fraud left one unrepriced.
+  claim if succeeds and options.rows == :payment {
+    last Round.payout(paid, _) returned _
+      and (result.kept_days_warning is not none)
+        == any day: time.Date { paid.leaves_unrepriced(day) }
   }
 
   budgets = read_json<Map<Text, Budget>>("budgets", options.budgets)
@@ -86,11 +106,16 @@ fn run(options: Options) -> Output {
     }
   })
 
-  warning = surcharges.warning()
+  surcharge_warning = surcharges.warning()
   if options.rows == :payment {
     unit: Unit = if options.cents { :cent } else { :millionth }
     payout = round.payout(unit) catch e { fail Refused { message: "{e}" } }
-    return Output { report: report.by_payment(payout.payments), warning, next: payout.next }
+    return Output {
+      report: report.by_payment(payout.payments),
+      surcharge_warning,
+      kept_days_warning: kept_days_warning(round.unrepriced_days()),
+      next: payout.next,
+    }
   }
 
   statements = round.statements() catch e { fail Refused { message: "{e}" } }
@@ -101,7 +126,7 @@ fn run(options: Options) -> Output {
     :payment => never
   }
 
-  Output { report: text, warning, next: none }
+  Output { report: text, surcharge_warning }
 }
 
 // Leaves no new file if it fails.
@@ -113,6 +138,14 @@ fn save_settlement(path: Path, settlement: Settlement) {
     if e.reason is :other and file_changes.snapshot(path).bytes == text.bytes { io.remove(path) }
     fail e
   }
+}
+
+// Returns false if there's a warning and it couldn't be written. The log would ignore that.
+fn warn(warning: Text?) -> Bool {
+  claim if result { warning is none or Stderr.write returned :done }
+
+  text = warning else return true
+  Stderr.write("reprice: warning: {system.unquoted_line(text)}\n") is :done
 }
 
 fn cannot_save(problem: io.Error) -> u8 {
@@ -127,9 +160,11 @@ fn is_repeated(flag: Str) -> Bool {
 }
 
 fn main() -> u8 {
-  // No report is printed until its warning has been written.
+  // No report is printed until its warnings have been written.
   claim before io.with_stdout(_) {
-    last run returned output and (output.warning is none or Stderr.write returned :done)
+    last run returned output
+      and warn(output.surcharge_warning) returned true
+      and warn(output.kept_days_warning) returned true
   }
 
   claim never uses Stdout except [io.with_stdout, cli.read, cli.report]
@@ -161,11 +196,9 @@ fn main() -> u8 {
     }
   }
 
-  // Nobody may get the report without the warning. So it goes first, since a reader that stops
-  // early ends the program, and not through the log, which ignores a write that fails.
-  if output.warning is some(warning) {
-    :done = Stderr.write("reprice: warning: {system.unquoted_line(warning)}\n") else return 3
-  }
+  // Nobody may get the report without its warnings. So they go first, since a reader that stops
+  // early ends the program.
+  if not warn(output.surcharge_warning) or not warn(output.kept_days_warning) { return 3 }
 
   io.with_stdout(add => add(output.report)) catch e {
     return io.report(3, "reprice: the output is incomplete: {e}")

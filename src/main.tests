@@ -742,8 +742,11 @@ test "an overpayment is saved as paid, and set against a later credit" with scen
 test "a fraudulent bidder's kept day is saved with no credit" with scenarios {
   with_settlement(() => {
     _ = pay([a1(), a2()], a2_is_invalid, "first", "two")
-    expect pay([b1()], `{"fraudulent_bidders":["ann"]}`, "two", "three")
-      == ann_is_paid([0, 0, 0, 4, 0, 4])
+    expect pay([b1()], `{"fraudulent_bidders":["ann"]}`, "two", "three") == CommandResult {
+      ..ann_is_paid([0, 0, 0, 4, 0, 4]),
+      stderr: warning_of_kept_days("1, from 2027-01-04 to 2027-01-04"),
+    }
+
     expect saved("three").advertisers["ann"].days[january(4)]
       == SettledDay { spent: 7, budget: 6, invalid_views: 0, inflated_prices: 0 }
   })
@@ -1109,7 +1112,7 @@ test "a settlement without auctions opens, and remembers them from then on" with
   })
 }
 
-fn kept_days_warning(details: Str) -> Text {
+fn warning_of_kept_days(details: Str) -> Text {
   "reprice: warning: kept days not repriced for a new fraudulent bidder: {details}\n"
 }
 
@@ -1126,7 +1129,7 @@ fn before_late_ruling(scene: fn()) {
 test "a late fraud ruling warns of the kept days that it didn't reprice" with scenarios {
   log = [like_a1("z1", 3), odd_a1(), like_a1("b1", 5)]
   options = "--settled one --by payment"
-  stderr = kept_days_warning("2, from 2027-01-03 to 2027-01-04")
+  stderr = warning_of_kept_days("2, from 2027-01-03 to 2027-01-04")
   before_late_ruling(() => {
     expect run_round(log[2..], bot_is_fraudulent, options)
       == CommandResult { ..ann_is_paid([0, 1.007, 1.007, 0, 1.007, 0]), stderr }
@@ -1136,7 +1139,7 @@ test "a late fraud ruling warns of the kept days that it didn't reprice" with sc
 
     expect run_round(log[1..], bot_is_fraudulent, options) == CommandResult {
       ..ann_is_paid([0, 2.014, 2.014, 0, 2.014, 0]),
-      stderr: kept_days_warning("1, from 2027-01-03 to 2027-01-03"),
+      stderr: warning_of_kept_days("1, from 2027-01-03 to 2027-01-03"),
     }
 
     expect run_round(log, bot_is_fraudulent, options) == ann_is_paid([0, 3.021, 3.021, 0, 3.021, 0])
@@ -1149,6 +1152,20 @@ test "the next round pays for those days if it has their logs, with no warning" 
     expect pay([like_a1("z1", 3), odd_a1()], bot_is_fraudulent, "two", "three")
       == ann_is_paid([0, 3.021, 3.021, 1.007, 2.014, 0])
     expect saved("three").auctions.keys() == ["a1", "b1", "z1"]
+  })
+}
+
+test "that warning comes before the report, and refused input gets none" with scenarios {
+  before_late_ruling(() => {
+    expect pay([like_a1("b1", 5), honest("c1", 4)], bot_is_fraudulent, "one", "two") == refused(
+      `"ann" was settled for 2027-01-04, with 4.000000 spent, but the log has only 3.000000`
+    )
+
+    write_file("log", json.encode(like_a1("b1", 5)))
+    process = start_command("log {files} --settled one --by payment")
+    process.close_output()
+    expect process.wait_for_exit(1m) == 141
+    expect process.stderr() == warning_of_kept_days("2, from 2027-01-03 to 2027-01-04")
   })
 }
 
@@ -1209,7 +1226,7 @@ test "any round's payments warn of just the settled dates that a new fraud didn'
       }
 
       if rows == :payment and (late.bot is :new or late.bob is :new) and not missed.is_empty() {
-        stderr += kept_days_warning(
+        stderr += warning_of_kept_days(
           "{missed.size}, from 2027-01-0{missed[0]} to 2027-01-0{missed[missed.size - 1]}"
         )
       }

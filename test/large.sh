@@ -65,6 +65,14 @@ test "$(grep -c ',0.003000,0.000000,0.003000,0.000000$' out)" = 200000
 test "$(grep -c ',0.003000,0.003000,0.000000,0.000000$' out)" = 200000
 cmp all again
 
+# A late ruling counts each kept date once, though 10,000 advertisers are settled on it.
+echo '{"fraudulent_bidders":["bob"]}' > late
+tail -n 10000 many | "$PROGRAM" --budgets budgets --rulings late --settled all --by payment > out 2> err
+test "$(grep -c ',0.003500,0.003000,0.000500,0.000000$' out)" = 10000
+diff - err <<END
+reprice: warning: kept days not repriced for a new fraudulent bidder: 19, from 2027-01-01 to 2027-01-19
+END
+
 # In cents, each keeps the 0.003 that it was paid. If the bots had set 0.04, each credit would be
 # 0.039, and 0.03 more would be due.
 "$PROGRAM" many --budgets budgets --rulings bots --settled all --by payment --cents --save kept > out

@@ -73,6 +73,15 @@ if [ -w /dev/full ]; then
     --by payment --first --save rounds/next > out 2> /dev/full || code=$?
   test "$code" = 3
   test ! -s out
+
+  # The same goes for the warning of a kept day. This round has a new fraud, and no surcharge.
+  echo '{"rulings": {}, "advertisers": {"cy": {"paid": 0, "days": {"2027-01-01":
+    {"spent": 1, "budget": 1, "invalid_views": 0, "inflated_prices": 0}}}}}' > kept
+  code=0
+  "$PROGRAM" --budgets "$demo/budgets.json" --rulings "$demo/rulings.json" "$demo/log.jsonl" \
+    --by payment --settled kept --save rounds/next > out 2> /dev/full || code=$?
+  test "$code" = 3
+  test ! -s out
 fi
 
 test "$(ls -A rounds)" = link
