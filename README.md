@@ -84,7 +84,7 @@ A kept day isn't repriced, so a late fraud ruling can underpay. With `--by payme
 
 It counts each such date once, whoever was settled on it, and gives the earliest and the latest. **Give those days' logs again,** in this round or a later one. **The warning comes only in the round in which the bidder is new,** so note the dates. A bidder that you add to the settlement by hand is never new. This warning follows any about surcharges, and behaves in the same way.
 
-You may edit a settlement, to withdraw a ruling, mend a budget, change its `auctions`, or lower `paid` after a failed payment. It's checked as strictly as the other input, and refused if a day's credit is above its `budget`, or above `spent`, which is its logged prices before the cap. It looks like this:
+You may edit a settlement, to withdraw a ruling, mend a budget as below, change its `auctions`, or lower `paid` after a failed payment. It's checked as strictly as the other input, and refused if a day's credit is above its `budget`, or above `spent`, which is its logged prices before the cap. It looks like this:
 
     {"rulings": {"fraudulent_bidders": ["bot"]},
      "advertisers": {"ann": {"paid": 1, "days": {"2027-01-04":
@@ -94,6 +94,7 @@ You may edit a settlement, to withdraw a ruling, mend a budget, change its `auct
 Rounds have these limits:
 
 - **A ruling reprices a kept day only when that day's log is given again.** So does withdrawing one, and until then the day keeps its credit, and any unpaid part of it stays due.
+- **The program can't tell that a budget was edited,** so the day keeps the credit that its old budget gave, which can refund what the cap forgave. The safe way is to mend the budget in both the settlement and the budgets, set that day's `invalid_views` and `inflated_prices` to 0, and give the day's log again.
 - **The check on a settled day can't prove that the day is whole.** A log passes if late auctions make up for missing ones, or if it lacks the same ones as before. Only the remembered auctions have to be there.
 - **A settlement only knows the rounds that led to it.** Give each round the latest one, since two rounds on the same settlement can both find the same credit due. So can two rounds with `--first`.
 - **Only the auctions in `auctions` are remembered.** A settlement without that field, as earlier versions saved, still opens and remembers none. Its auctions can be paid again on another day, until you give their own days' logs again. So can one whose entry you remove or change, since its old day keeps its credit.
@@ -218,7 +219,7 @@ These hold for any auctions, budgets, rulings and settlement that the library is
 ### Where the proofs stop
 - Apart from the command's rules above, they cover only the library, from the values that it's given to the ones that it returns. They don't cover time or memory.
 - They can't tell whether the log, the budgets and the settlement are true, or whether the log has whole days.
-- A kept day's credit is taken from the settlement on trust. It still counts if its ruling has been withdrawn, and a new ruling against another bidder doesn't raise it.
+- A kept day's credit is taken from the settlement on trust. It still counts if its ruling has been withdrawn or its budget edited, and a new ruling against another bidder doesn't raise it.
 - An auction can still be paid for twice if a round isn't given the latest settlement, if that settlement doesn't remember it because it was edited or saved by an earlier version, or if the auction comes back under another id.
 - They take it that the real auctions used this price rule. The model below shares that reading.
 - A `Ledger` that you use directly adds up and caps whatever you record. Only a `Correction` refuses repeats and unmatched rulings.
@@ -233,7 +234,7 @@ These hold for any auctions, budgets, rulings and settlement that the library is
 - That later rulings never lower a credit, unless they're against the advertiser or its own bids.
 - The limit's exact value, the wording of each refusal, and which comes first if the input has several faults.
 - The warnings' wording and order, their counts, and the total, the auction and the dates that they name.
-- That giving the unrepriced days' logs again makes up what a late fraud ruling underpaid.
+- That giving the unrepriced days' logs again makes up what a late fraud ruling underpaid, and that mending a budget the safe way ends with the right credit.
 - That a round's `statements` refuses the same input as its `payout`.
 - That a settlement reads back exactly from its JSON, and that equal settlements have the same bytes.
 - That `--save` never replaces a file and leaves none if it fails. The tests fail the disk at each step, cut the power, and run two saves at once.

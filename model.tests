@@ -11,7 +11,7 @@ import ./repricing { Correction, UnmatchedRuling }
 import ./rounds as settling
 import ./rulings { AdInAuction, Rulings }
 import ./samples { auction_of, january }
-import ./settlement { Settlement }
+import ./settlement { SettledDay, Settlement }
 
 type Name = ann | bob | cy | di
 type Small = Int where 0 <= it <= 12
@@ -613,6 +613,34 @@ test "giving the unrepriced days' logs again makes up all that a late fraud ruli
   }
 
   expect underpaid >= 50
+}
+
+test "a budget that's mended the safe way never pays too much, and ends with the right credit" {
+  var changed = 0
+  for seed in 0..1_000 {
+    wrong = busy_world(seed)
+    right = World { ..wrong, second_day_budget: seed % 13 }
+    (log, rulings) = wrong.inputs()
+    var settled = wrong.round_on(Settlement.empty(), log, rulings).payout().next
+    for _, edit account in settled.advertisers {
+      account.paid = 0
+      edit day = account.days.get(january(2)) else continue
+      budget = Money.units(right.second_day_budget)
+      day = SettledDay { ..day, budget, invalid_views: 0, inflated_prices: 0 }
+    }
+
+    meanwhile = right.round_on(settled, [], Rulings {}).payout()
+    that_day = log.filter(auction => auction.day == january(2))
+    mended = right.round_on(meanwhile.next, that_day, Rulings {}).payout()
+    at_first = wrong.correct(log, rulings)
+    for name, statement in right.correct(log, rulings) {
+      expect meanwhile.payments[name].due() + mended.payments[name].due()
+        == statement.total.credit()
+      if at_first[name].total.credit() != statement.total.credit() { changed += 1 }
+    }
+  }
+
+  expect changed >= 100
 }
 
 fn World.round_on(self, settled: Settlement, log: [Auction], rulings: Rulings) -> settling.Round {

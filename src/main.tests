@@ -1236,3 +1236,20 @@ test "any round's payments warn of just the settled dates that a new fraud didn'
     }
   })
 }
+
+test "a budget is mended by clearing its day's credit, and giving the day's log again"
+    with scenarios {
+  options = "--settled mended --by payment"
+  with_settlement(() => {
+    _ = pay_first([odd_a1()], bot_is_fraudulent, "one")
+    var mended = saved("one")
+    mended.advertisers["ann"].paid = 0
+    edit day = mended.advertisers["ann"].days[january(4)]
+    day = SettledDay { ..day, budget: 3, invalid_views: 0, inflated_prices: 0 }
+    write_file("mended", mended.to_json())
+    write_file("budgets", `{"ann":{"daily":3}}`)
+
+    expect run_round([], no_rulings, options) == ann_is_paid([0, 0, 0, 0, 0, 0])
+    expect run_round([odd_a1()], no_rulings, options) == ann_is_paid([0, 0.007, 0.007, 0, 0.007, 0])
+  })
+}
