@@ -1253,3 +1253,24 @@ test "a budget is mended by clearing its day's credit, and giving the day's log 
     expect run_round([odd_a1()], no_rulings, options) == ann_is_paid([0, 0.007, 0.007, 0, 0.007, 0])
   })
 }
+
+test "an unknown field in the log is named, with its line" with scenarios {
+  (from, to, message) = each(
+    (`"day"`, `"region":"eu","day"`, `"region": line 1: the name at column 12 isn't allowed here`),
+    (
+      `"slot"`,
+      `"fee":1,"slot"`,
+      `"bids[0].placement.fee": line 1: the name at column 106 isn't allowed here`,
+    ),
+    (
+      `"day"`,
+      `"\u001b[2K":1,"day"`,
+      `"\u001b[2K": line 1: the name at column 12 isn't allowed here`,
+    ),
+  )
+  lines = demo_log.lines()
+  with_tool(() => {
+    expect run_command(files, "{lines[0]}\n{lines[1].replace(from, to)}")
+      == refused("log line 2: {message}")
+  })
+}
