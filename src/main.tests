@@ -1274,3 +1274,29 @@ test "an unknown field in the log is named, with its line" with scenarios {
       == refused("log line 2: {message}")
   })
 }
+
+test "an unknown field is named safely, at any depth of any input" with scenarios {
+  (file, neighbor) = each(
+    ("log", "id"),
+    ("log", "ad"),
+    ("log", "slot"),
+    ("budgets", "daily"),
+    ("rulings", "invalid_bids"),
+    ("rulings", "auction"),
+    ("first", "advertisers"),
+    ("first", "fraudulent_bidders"),
+    ("first", "paid"),
+    ("first", "spent"),
+  )
+  name = json.quote("extra{each(Trick.all).text}field")
+  shown_name = name[1..name.size - 1].replace("\u{202e}", `\u{202e}`)
+  with_tool(() => {
+    write_file("first", first_settlement)
+    contents = read_file(file) else panic("it's one of the inputs")
+    write_file(file, contents.replace("\"{neighbor}\"", "{name}:1,\"{neighbor}\""))
+    ran = run_command("log {files} --settled first")
+    expect (ran.exit_code, ran.stdout) == (1, "")
+    expect ran.stderr.contains(shown_name)
+    expect ran.stderr.chars.filter(char => char.is_unsafe_to_print()) == ['\n']
+  })
+}
