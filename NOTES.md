@@ -34,7 +34,7 @@ README.md defines a placement's rule price and its surcharge.
 - An auction that's in the log twice is refused, even if both copies are the same.
 - A new ruling that matches nothing in the log is refused, and so is an invalid view of an ad that wasn't shown. A ruling that's in the settlement isn't new, even if the rulings file repeats it.
 - A day with a placement and no budget is refused, and isn't taken to be uncapped.
-- The command skips blank lines in the log, and refuses a JSON field that it doesn't know.
+- The command skips blank lines in the log, and refuses a JSON field that it doesn't know. The message names that field as the JSON spells it, such as `\u001b` for an escape character, and cuts a name short after 100 bytes.
 - A name that a spreadsheet would run as a formula is printed with a ' before it.
 - A control character, a line break or a direction mark in a name is printed as an escape, such as `\u{1b}`. Where a name already has `\u{`, that backslash is printed as `\u{5c}`.
 - The command refuses a ruling or a budget that's listed twice, and an option that's given twice.

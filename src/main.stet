@@ -60,6 +60,14 @@ fn read_json<T: Json + Owned>(label: Str, file: cli.File) -> T {
   }
 }
 
+fn read_auction(line: [u8], line_number: Int) -> Auction {
+  json.decode_strict<Auction>(line) catch e {
+    // The error's own text hides the name of a field that an auction doesn't have.
+    place = if e.path.is_empty() { "" } else { "\"{e.path}\": " }
+    fail Refused { message: "log line {line_number}: {place}{e.reason}" }
+  }
+}
+
 // Returns none if there are no days. They have to be in order.
 fn kept_days_warning(days: [time.Date]) -> Text? {
   earliest = try days.first()
@@ -96,9 +104,8 @@ fn run(options: Options) -> Output {
 
     line_number += 1
     if line.trim().is_empty() { return }
-    charges = round.add(json.decode_strict<Auction>(line)) catch e {
-      fail Refused { message: "log line {line_number}: {e}" }
-    }
+    auction = read_auction(line, line_number)
+    charges = round.add(auction) catch e { fail Refused { message: "log line {line_number}: {e}" } }
 
     surcharges.add(charges)
     if options.rows == :placement {

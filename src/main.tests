@@ -118,7 +118,7 @@ test "a misspelled field in the log or the budgets is refused" with scenarios {
   with_tool(() => {
     // Skipping this one would turn a view that was charged into a bid that lost.
     expect run_command(files, input: demo_log.replace("placement", "placment")) == refused(
-      `log line 1: "bids[0]": line 1: placment isn't allowed here. Did you mean placement?`
+      `log line 1: "bids[0].placment": line 1: placment isn't allowed here. Did you mean placement?`
     )
 
     write_file("budgets", demo_budgets.replace("by_day", "by_days"))
@@ -1260,7 +1260,7 @@ test "an unknown field in the log is named, with its line" with scenarios {
     (
       `"slot"`,
       `"fee":1,"slot"`,
-      `"bids[0].placement.fee": line 1: the name at column 106 isn't allowed here`,
+      `"bids[0].placement.fee": line 1: the name at column 108 isn't allowed here`,
     ),
     (
       `"day"`,
@@ -1289,7 +1289,7 @@ test "an unknown field is named safely, at any depth of any input" with scenario
     ("first", "spent"),
   )
   name = json.quote("extra{each(Trick.all).text}field")
-  shown_name = name[1..name.size - 1].replace("\u{202e}", `\u{202e}`)
+  shown_name = name[1..name.size - 1].replace("\u{202e}", `\xe2\x80\xae`)
   with_tool(() => {
     write_file("first", first_settlement)
     contents = read_file(file) else panic("it's one of the inputs")
