@@ -1,7 +1,7 @@
 # Notes
 
 ## Open questions
-- Is this right for a round in cents whose settled `paid` has a fraction of a cent, as a round without `--cents` can leave? The ticket takes `due` and the next `paid` from the rounded `paid`, which breaks rule 10. With 1.007 paid, a credit of 1.007 would lower `paid` to 1, and a credit of 3.013 would pay 2.01, for 3.017 in all. So rule 10 is kept: the next `paid` keeps its fraction, and `due` is a cent less where that cent would pass the exact credit. That second row is `credit` 3.01, `paid` 1.00 and `due` 2.00, and it saves 3.007. If `paid` is whole cents, all is as the ticket says.
+None.
 
 ## Rules that must always hold
 README.md defines a placement's rule price and its surcharge.
@@ -41,6 +41,7 @@ README.md defines a placement's rule price and its surcharge.
 - A date is settled if any advertiser has it among its `days`, even a fraudulent one. One that's only in `auctions` has nothing to reprice, and isn't warned of.
 - A day is in the log if any auction is on it, even one in which no ad was shown.
 - An unmatched ruling or a missing budget is reported before a day that doesn't agree with the settlement, that before a remembered auction that has moved or is missing, and that before a credit that's too large. Each is refused with any `--by`.
+- In a round in cents, a settled `paid` keeps its fraction of a cent, and `due` is a cent less where that cent would pass the exact credit. So `due` isn't always the row's `credit` less its `paid`.
 - The limit on a credit applies after the round, so a settlement that's above it is accepted if the round brings it down.
 - A settlement's fields are all required, except `auctions` and those inside `rulings`, so a file that has lost its `paid` never counts as nothing paid.
 - An advertiser stays in the settlement for good, even with no credit. So does a remembered auction, even if its ruling is withdrawn.
