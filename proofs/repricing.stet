@@ -94,16 +94,4 @@ pub proof fn lower_prices_have_rulings(charges: [Charge], log: [Auction], ruling
       log_facts.has_ruled_auction(log, rulings, charge.auction, charge.day)
     }
   }
-
-  charges_have_bids(charges, log, rulings)
-  prove every auction in log {
-    every bid in auction.bids {
-      every charge in charges {
-        if is_charge_for(charge, bid, auction, rulings)
-            and charge.corrected_price < charge.placement.price {
-          rulings.apply_to(auction)
-        }
-      }
-    }
-  }
 }
