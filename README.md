@@ -82,7 +82,7 @@ A kept day isn't repriced, so a late fraud ruling can underpay. With `--by payme
 
     reprice: warning: kept days not repriced for a new fraudulent bidder: 2, from 2027-01-03 to 2027-01-04
 
-It counts each such date once, whoever was settled on it, and gives the earliest and the latest. **Give those days' logs again,** in this round or a later one. **The warning comes only in the round in which the bidder is new,** so note the dates. A bidder that you add to the settlement by hand is never new. This warning follows any about surcharges, and behaves in the same way.
+It counts each such date once, whoever was settled on it, and gives the earliest and the latest. **Give those days' logs again** in a later round. Note the dates, since the warning comes only in the round in which the bidder is new. A bidder that you add to the settlement by hand is never new. This warning follows any about surcharges. Like that one, it comes before the report and leaves the exit code at 0, refused input doesn't get it, and the command stops with 3 if it can't be written.
 
 You may edit a settlement, to withdraw a ruling, mend a budget as below, change its `auctions`, or lower `paid` after a failed payment. It's checked as strictly as the other input, and refused if a day's credit is above its `budget`, or above `spent`, which is its logged prices before the cap. It looks like this:
 

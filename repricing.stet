@@ -16,7 +16,8 @@ import ./billing { Budget, TotalTooLarge }
 import ./charges { Charge, are_charges_for, are_charges_for_log, charges_for, is_charge_for }
 import ./ledger { Ledger, Statement, are_statements_for, charges_of, has_budget, logged_cost }
 import ./log_facts {
-  had_invalid_view, has_auction, has_placement, is_unmatched, logged_prices, met_invalid_bid,
+  had_invalid_view, has_auction, has_placement, has_ruled_auction, is_unmatched, logged_prices,
+  met_invalid_bid,
 }
 import ./rulings { Ruling, Rulings }
 

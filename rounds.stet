@@ -22,7 +22,9 @@ import ./log_facts {
   is_unmatched, logged_prices,
 }
 import ./payments { CreditTooLarge, Payment, Unit, payment_for }
-import ./repricing { BadLog, Correction, UnmatchedRuling, charges_follow_placements }
+import ./repricing {
+  BadLog, Correction, UnmatchedRuling, charges_follow_placements, lower_prices_have_rulings,
+}
 import ./rulings { AdInAuction, Ruling, Rulings }
 import ./settlement { Account, SettledDay, Settlement }
 

@@ -91,7 +91,7 @@ pub proof fn lower_prices_have_rulings(charges: [Charge], log: [Auction], ruling
 
   claim every charge in charges {
     if charge.corrected_price < charge.placement.price {
-      log_facts.has_ruled_auction(log, rulings, charge.auction, charge.day)
+      has_ruled_auction(log, rulings, charge.auction, charge.day)
     }
   }
 }

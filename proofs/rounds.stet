@@ -155,7 +155,7 @@ proof fn credit_needs_a_ruling(round: Round, id: Text, day: time.Date) {
     has_ruled_auction(round.correction.log, round.correction.rulings, id, day)
   }
 
-  repricing.lower_prices_have_rulings(
+  lower_prices_have_rulings(
     round.correction.ledger.charges, round.correction.log, round.correction.rulings,
   )
 }

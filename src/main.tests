@@ -697,9 +697,11 @@ fn pay(log: [Auction], rulings: Str, from: Str, to: Str) -> CommandResult {
   run_round(log, rulings, "--settled {from} --by payment --save {to}")
 }
 
-fn pay_first_round(to: Str) -> CommandResult {
-  run_round([a1(), a2()], bot_is_fraudulent, "--by payment --first --save {to}")
+fn pay_first(log: [Auction], rulings: Str, to: Str) -> CommandResult {
+  run_round(log, rulings, "--first --by payment --save {to}")
 }
+
+fn pay_first_round(to: Str) -> CommandResult { pay_first([a1(), a2()], bot_is_fraudulent, to) }
 
 test "a round that's run again on what it saved has nothing due" with scenarios {
   with_settlement(() => {
@@ -1045,10 +1047,6 @@ fn like_a1(id: Str, day: Int) -> Auction { Auction { ..odd_a1(), id, day: januar
 
 // An auction in which bot doesn't bid.
 fn honest(id: Str, day: Int) -> Auction { ann_wins(id, 3, [lost("bob", 3)], day) }
-
-fn pay_first(log: [Auction], rulings: Str, to: Str) -> CommandResult {
-  run_round(log, rulings, "--first --by payment --save {to}")
-}
 
 test "an auction that comes back on another day isn't paid again" with scenarios {
   with_settlement(() => {
