@@ -1,8 +1,5 @@
 # Notes
 
-## Open questions
-None.
-
 ## Rules that must always hold
 README.md defines a placement's rule price and its surcharge.
 
@@ -11,41 +8,40 @@ README.md defines a placement's rule price and its surcharge.
 3. A valid placement never costs less than its minimum price before budget caps.
 4. Spending that a cap had already forgiven is never refunded as well.
 5. A valid bid's invalid view is free, surcharge and all. A valid bid with a valid view costs the rule's price among the valid bids, plus its surcharge, and never more than its logged price.
-6. A credit's two parts, invalid views and inflated prices, add up to exactly what the bill fell by. A payment in cents shows that sum rounded down, and the settlement keeps it exact.
-7. Nobody gets a credit that no ruling caused, and a fraudulent bidder gets none. A withdrawn ruling still counts for a kept day, until that day's log is given again.
-8. Unless its view is invalid, a placement's price never falls by more than taking out the invalid bids lowered the rule's price.
-9. If any placement was charged more than its rule price, the command never prints a report without the warning.
-10. No round pays an advertiser anything that takes its total paid above its credit, and no round lowers what it has been paid. This is about the exact amounts, even in cents.
-11. A round that's run again on the settlement that it saved has nothing due. If it was in cents and is run again without them, only the fraction of a cent that was waiting is due.
+6. Unless its view is invalid, a placement's price never falls by more than taking out the invalid bids lowered the rule's price.
+7. A credit's two parts, invalid views and inflated prices, add up to exactly what the bill fell by.
+8. Nobody gets a credit that no ruling caused, and a fraudulent bidder gets none. A withdrawn ruling still counts for a kept day, until that day's log is given again.
+9. No round pays an advertiser anything that takes its exact total paid above its exact credit, and no round lowers that total.
+10. A round that's run again on the settlement that it saved has nothing due, apart from a fraction of a cent that was left waiting.
+11. A round in cents shows each credit rounded down, pays whole cents, and leaves nobody a cent or more short. The settlement stays exact, so the fraction waits until it makes a cent or a round is run without `--cents`.
 12. Rounds on one log and its budgets end with the same credits as one run with all their rulings.
-13. With `--cents`, what's due is always a whole number of cents.
-14. After a round in cents, nobody is left a cent or more short of its credit.
-15. From a first round on, if each round gets the latest settlement unedited, no auction earns a credit on two days.
-16. If a new fraudulent bidder leaves any settled date unrepriced, the command never prints payments without the warning.
+13. From a first round on, if each round gets the latest settlement unedited, no auction earns a credit on two days.
+14. The command never prints a report without its warnings. Any report has one if a placement has a surcharge, and payments have one if a new fraudulent bidder leaves a settled date unrepriced.
 
 ## Other rules
-- An invalid bid that won keeps its logged price, even if its view is invalid too. That advertiser's other bids are corrected as usual, unless it's ruled fraudulent.
+
+### Prices and bills
 - A price matches the next best bid's score, and needn't pass it. It's rounded up to a millionth.
-- The next best bid is never the advertiser's own, one below the placement's minimum price, or one that scored higher, even if that wasn't shown.
-- A cap eats the invalid views first. They're removed at their logged prices, and the cap is applied. What the new prices save after that counts as inflated prices.
-- The original bill is worked out from the log and the budgets. The input has no real totals to check it against.
 - Of two bids with the same score, the one in the earlier slot ranks higher, and one that wasn't shown ranks last.
-- A bid whose view was invalid is still a valid bid, and still sets other prices.
-- An auction that's in the log twice is refused, even if both copies are the same.
-- A new ruling that matches nothing in the log is refused, and so is an invalid view of an ad that wasn't shown. A ruling that's in the settlement isn't new, even if the rulings file repeats it.
-- A day with a placement and no budget is refused, and isn't taken to be uncapped.
-- The command skips blank lines in the log, and refuses a JSON field that it doesn't know. The message names that field as the JSON spells it, such as `\u001b` for an escape character, and cuts a name short after 100 bytes.
-- A name that a spreadsheet would run as a formula is printed with a ' before it.
-- A control character, a line break or a direction mark in a name is printed as an escape, such as `\u{1b}`. Where a name already has `\u{`, that backslash is printed as `\u{5c}`.
-- The command refuses a ruling or a budget that's listed twice, and an option that's given twice.
-- A date is settled if any advertiser has it among its `days`, even a fraudulent one. One that's only in `auctions` has nothing to reprice, and isn't warned of.
-- A day is in the log if any auction is on it, even one in which no ad was shown.
-- An unmatched ruling or a missing budget is reported before a day that doesn't agree with the settlement, that before a remembered auction that has moved or is missing, and that before a credit that's too large. Each is refused with any `--by`.
-- In a round in cents, a settled `paid` keeps its fraction of a cent, and `due` is a cent less where that cent would pass the exact credit. So `due` isn't always the row's `credit` less its `paid`.
-- The limit on a credit applies after the round, so a settlement that's above it is accepted if the round brings it down.
+- A ruling on one bid leaves that advertiser's other bids to be corrected as usual. A ruling on a view leaves its bid valid, so that bid still sets other prices.
+- A cap eats the invalid views first. They're removed at their logged prices, and the cap is applied. What the new prices save after that counts as inflated prices.
+
+### Input
+- An auction, a ruling or a budget that's twice in one file is refused, even if both copies are the same. So is an option that's given twice. But the rulings file may repeat a ruling that's in the settlement, and that ruling isn't new.
+- An ad that wasn't shown has no view. So a new ruling on its view is refused, and a settled one doesn't make its auction remembered.
+- Blank lines in the log are skipped.
+- An unknown JSON field is refused. The message names it as the JSON spells it, such as `\u001b` for an escape character, and cuts a long name to 100 bytes and `...`. The exception is `"stet_version": 1`, which is ignored among the fields of any input. Any other value of that field is refused.
 - A settlement's fields are all required, except `auctions` and those inside `rulings`, so a file that has lost its `paid` never counts as nothing paid.
-- An advertiser stays in the settlement for good, even with no credit. So does a remembered auction, even if its ruling is withdrawn.
-- An auction with an invalid bid is remembered even if no ad was shown in it. A settled ruling on the view of an ad that wasn't shown doesn't make it remembered.
-- Auctions' ids are ordered as text, so `a10` comes before `a9`.
-- A saved settlement has its names, days, rulings and auctions in order, so the order of the input doesn't change its bytes.
+- Of several faults, an unmatched ruling or a missing budget is reported first, then a conflict with a settled day, then one with a remembered auction, and then a credit that's too large. Each is refused with any `--by`.
+
+### Output
+- Names in a report are escaped, for spreadsheets and terminals. A ' goes wherever a formula could start, which may be before a name or inside it, so `a,=b` is printed as `a,'=b`. A control character, a line break or a direction mark is printed as an escape, such as `\u{1b}`. Where a name already has `\u{`, that backslash is printed as `\u{5c}`.
+- Warnings come before the report, with the one about surcharges first, and refused input gets none. The first auction with a surcharge is the first in the log's order.
+
+### Rounds
+- A day is in the log if any auction is on it, even one in which no ad was shown. An auction with an invalid bid is remembered even if no ad was shown in it.
+- A date is settled if any advertiser has it among its `days`, even a fraudulent one. The warning of kept days counts each such date once. One that's only in `auctions` has nothing to reprice, and isn't warned of.
+- The limit on a credit applies after the round, so a settlement that's above it is accepted if the round brings it down.
+- An advertiser stays in the settlement for good, even with no credit and no days. So does a remembered auction, even if its ruling is withdrawn.
+- A saved settlement has its names, days, rulings and auctions in order, so the order of the input doesn't change its bytes. Auctions' ids are ordered as text, there and in a refusal, so `a10` comes before `a9`.
 - `--save` takes a link or a folder to be a file that's already there. If a file appears while the command runs, it's kept, and the command exits with 3 after its report.
