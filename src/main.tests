@@ -1298,3 +1298,106 @@ test "an unknown field is named safely, at any depth of any input" with scenario
     expect ran.stderr.chars.filter(char => char.is_unsafe_to_print()) == ['\n']
   })
 }
+
+// Runs a scene in which the file "one" settles a1, whose credit of 1.007 has been paid.
+fn after_exact_round(scene: fn()) {
+  with_settlement(() => {
+    expect pay_first([odd_a1()], bot_is_fraudulent, "one")
+      == ann_is_paid([0, 1.007, 1.007, 0, 1.007, 0])
+    scene()
+  })
+}
+
+test "an advertiser that's cleared of fraud has no credit until its days' logs come again"
+    with scenarios {
+  options = "--settled cleared --by payment"
+  after_exact_round(() => {
+    expect pay([honest("c1", 6)], `{"fraudulent_bidders":["ann"]}`, "one", "two").exit_code == 0
+    var cleared = saved("two")
+    expect cleared.rulings.fraudulent_bidders.swap_remove("ann")
+    write_file("cleared", cleared.to_json())
+
+    expect run_round([], no_rulings, options) == ann_is_paid([0, 0, 0, 1.007, 0, 1.007])
+    expect run_round([odd_a1()], no_rulings, options) == ann_is_paid([0, 1.007, 1.007, 1.007, 0, 0])
+  })
+}
+
+test "an auction that's taken out of the settlement can be paid again on another day"
+    with scenarios {
+  after_exact_round(() => {
+    write_file("edited", Settlement { ..saved("one"), auctions: Map() }.to_json())
+    expect pay([like_a1("a1", 5)], no_rulings, "edited", "two")
+      == ann_is_paid([0, 2.014, 2.014, 1.007, 1.007, 0])
+    expect saved("two").auctions == Map.of_pairs([("a1", january(5))])
+  })
+}
+
+test "a missing budget or an unmatched ruling is reported before a day's conflict" with scenarios {
+  options = "--settled one --by {each(Rows.all).name}"
+  after_exact_round(() => {
+    expect run_round([a2()], `{"fraudulent_bidders":["bto"]}`, options)
+      == refused(`the fraudulent bidder "bto" has no bid in the log`)
+
+    write_file("budgets", `{}`)
+    expect run_round([a2()], no_rulings, options) == refused(`"ann" has no budget for 2027-01-04`)
+  })
+}
+
+test "a settled day's budget is compared with that day's own, and not the daily one"
+    with scenarios {
+  options = "--settled one --by payment"
+  after_exact_round(() => {
+    write_file("budgets", `{"ann":{"daily":9,"by_day":{"2027-01-04":6}}}`)
+    expect run_round([odd_a1()], no_rulings, options) == ann_is_paid([0, 1.007, 1.007, 1.007, 0, 0])
+
+    write_file("budgets", `{"ann":{"daily":6,"by_day":{"2027-01-04":9}}}`)
+    expect run_round([odd_a1()], no_rulings, options) == refused(
+      `"ann" was settled for 2027-01-04, with a budget of 6.000000, which is now 9.000000`
+    )
+  })
+}
+
+test "an advertiser that's added by hand needs no days or budget, and is kept" with scenarios {
+  di = Account { paid: 2, days: Map() }
+  after_exact_round(() => {
+    var edited = saved("one")
+    edited.advertisers["di"] = di
+    write_file("edited", edited.to_json())
+
+    expect pay([], no_rulings, "edited", "two") == only_row(
+      "ann,0.000000,1.007000,1.007000,1.007000,0.000000,0.000000\n"
+        + "di,0.000000,0.000000,0.000000,2.000000,0.000000,2.000000"
+    )
+    expect saved("two").advertisers["di"] == di
+  })
+}
+
+test "a spreadsheet can't run a formula that starts inside a name" with scenarios {
+  with_fraud(() => {
+    write_file("budgets", `{"a,=b":{"daily":6}}`)
+    expect run_command(files, json.encode(odd_a1()).replace("ann", "a,=b")) == CommandResult {
+      stdout: header + `"a,'=b","4.000000","0.000000","1.007000","1.007000","2.993000"` + "\n",
+    }
+  })
+}
+
+// The log's one auction, with this field before its others.
+fn line_with(field: Str) -> Text { "\{{field},{json.encode(odd_a1())[1..]}" }
+
+test "an unknown field's name is cut after 100 bytes" with scenarios {
+  with_fraud(() => {
+    expect run_command(files, line_with("\"{"x".repeat(150)}\":1")) == refused(
+      "log line 1: \"{"x".repeat(100)}...\": line 1: the name at column 2 isn't allowed here"
+    )
+  })
+}
+
+test "a stet_version of 1 is let through, and another is refused" with scenarios {
+  with_fraud(() => {
+    write_file("budgets", `{"ann":{"daily":6}}`)
+    expect run_command(files, line_with(`"stet_version":1`))
+      == CommandResult { stdout: header + "ann,4.000000,0.000000,1.007000,1.007000,2.993000\n" }
+    expect run_command(files, line_with(`"stet_version":2`))
+      == refused(`log line 1: "stet_version": isn't a version that can be read here`)
+  })
+}
