@@ -5,6 +5,10 @@
 //     payout = round.payout()
 //     for advertiser, payment in payout.payments { refund(advertiser, payment.due()) }
 //     save(payout.next.to_json())
+//
+// The module's other parts are in rounds/. conflicts.stet refuses a log that contradicts the
+// settlement, specs.stet defines the terms of the claims here, and theorems.stet has what's proved
+// of several rounds together.
 pub module
 
 must not panic
@@ -28,7 +32,7 @@ import ./repricing {
 import ./rulings { AdInAuction, Ruling, Rulings }
 import ./settlement { Account, SettledDay, Settlement }
 
-part proofs/rounds
+part rounds/conflicts, rounds/specs, rounds/theorems, proofs/rounds
 
 pub type Round {
   pub readonly settled: Settlement,
@@ -46,164 +50,6 @@ pub type Round {
 // There's a payment for each advertiser that was settled or had a placement. `next` counts what's
 // due as paid.
 pub data Payout { payments: Map<Text, Payment>, next: Settlement }
-
-// The log has an auction on a settled day, and can't be all of that day as it was settled.
-pub data DayConflict { advertiser: Text, day: time.Date, reason: Conflict }
-
-pub type Conflict =
-  | no_placement
-  | other_budget(settled: Amount, now: Amount)
-  | less_spent(settled: Amount, now: Amount)
-
-DayConflict is Shown {
-  fn text(self) -> Text {
-    details = match @reason {
-      :no_placement => "but the log has that day without any of its placements"
-      :other_budget(settled, now) => "with a budget of {settled.text()}, which is now {now.text()}"
-      :less_spent(settled, now) => "with {settled.text()} spent, but the log has only {now.text()}"
-    }
-
-    "\"{@advertiser}\" was settled for {@day}, {details}"
-  }
-}
-
-// The log has a remembered auction on `logged_day` and not on its own `day`. If that's none, it has
-// the auction's day without the auction.
-pub data AuctionConflict { auction: Text, day: time.Date, logged_day: time.Date? }
-
-AuctionConflict is Shown {
-  fn text(self) -> Text {
-    details = match @logged_day {
-      some(other) => "it on {other}"
-      none => "that day without it"
-    }
-
-    "auction \"{@auction}\" was settled for {@day}, but the log has {details}"
-  }
-}
-
-// Whether the log needs this budget, and it wasn't given.
-pub spec fn Round.lacks(self, missing: NoBudget) -> Bool {
-  has_placement(@correction.log, missing.advertiser, missing.day)
-    and not has_budget(@correction.budgets, missing.advertiser, missing.day)
-}
-
-// Whether the log has this settled day without the advertiser's placements, at another budget or
-// with less spent.
-pub spec fn Round.has_conflict(self, advertiser: Text, day: time.Date) -> Bool {
-  settled = @settled.day(advertiser, day) else return false
-
-  has_day(@correction.log, day)
-    and not (has_placement(@correction.log, advertiser, day)
-      and @correction.budgets.get(advertiser)?.on(day) == settled.budget
-      and logged_cost(charges_of(@correction.ledger.charges, advertiser, day))
-        >= settled.spent.units)
-}
-
-pub spec fn Round.is_first_conflict(self, named: DayConflict) -> Bool {
-  @has_conflict(named.advertiser, named.day) and every advertiser: Text, day: time.Date {
-    if advertiser < named.advertiser or (advertiser == named.advertiser and day < named.day) {
-      not @has_conflict(advertiser, day)
-    }
-  }
-}
-
-// Whether the log has this remembered auction or its day, and doesn't have it on that day.
-pub spec fn Round.misplaces(self, id: Text) -> Bool {
-  day = @settled.auctions.get(id) else return false
-
-  (has_auction(@correction.log, id) or has_day(@correction.log, day))
-    and not has_auction_on(@correction.log, id, day)
-}
-
-pub spec fn Round.is_first_misplaced(self, named: AuctionConflict) -> Bool {
-  @misplaces(named.auction)
-    and @settled.auctions.get(named.auction) == named.day
-    and every id: Text {
-      if id < named.auction { not @misplaces(id) }
-    }
-}
-
-// Whether these are the auctions that were remembered, and those of the log that have an invalid
-// bid or view, each with its day.
-pub spec fn Round.are_next_auctions(self, auctions: Map<Text, time.Date>) -> Bool {
-  every id: Text, day: time.Date {
-    (auctions.get(id) == day)
-      == (@settled.auctions.get(id) == day
-        or has_ruled_auction(@correction.log, @correction.rulings, id, day))
-  }
-}
-
-// Whether someone is settled for this date, the log doesn't have it, and a fraudulent bidder is new
-// to the settlement.
-pub spec fn Round.leaves_unrepriced(self, day: time.Date) -> Bool {
-  (any _, account in @settled.advertisers { account.days.has(day) })
-    and not has_day(@correction.log, day)
-    and any name in @correction.rulings.fraudulent_bidders {
-      not @settled.rulings.fraudulent_bidders.has(name)
-    }
-}
-
-// Whether these are all of the advertiser's days after the round. Those in the log are fresh, and
-// the others are kept, but with no credit for a fraudulent bidder.
-pub spec fn Round.are_next_days(self, days: Map<time.Date, SettledDay>, advertiser: Text) -> Bool {
-  every day: time.Date { @is_next_day(days.get(day), advertiser, day) }
-}
-
-pub spec fn Round.is_next_day(self, next: SettledDay?, advertiser: Text, day: time.Date) -> Bool {
-  if has_placement(@correction.log, advertiser, day) {
-    return next is some(fresh) and @is_fresh_day(fresh, advertiser, day)
-  }
-
-  kept = @settled.day(advertiser, day) else return next is none
-  if not @correction.rulings.fraudulent_bidders.has(advertiser) { return next == kept }
-
-  next is some(cleared)
-    and cleared.spent == kept.spent
-    and cleared.budget == kept.budget
-    and cleared.invalid_views == 0
-    and cleared.inflated_prices == 0
-}
-
-pub spec fn Round.is_fresh_day(self, fresh: SettledDay, advertiser: Text, day: time.Date) -> Bool {
-  charges = charges_of(@correction.ledger.charges, advertiser, day)
-  cap = fresh.budget.units
-  forgiven = max(logged_cost(charges) - cap, 0)
-
-  @correction.budgets.get(advertiser)?.on(day) == fresh.budget
-    and fresh.spent.units == logged_cost(charges)
-    and fresh.invalid_views.units == max(logged_cost(charges) - valid_cost(charges) - forgiven, 0)
-    and fresh.invalid_views.units + fresh.inflated_prices.units
-      == min(logged_cost(charges), cap) - min(corrected_cost(charges), cap)
-}
-
-// Whether the advertiser has the right payment, and the account that it leaves.
-pub spec fn Round.is_paid_in(
-  self,
-  payments: Map<Text, Payment>,
-  accounts: Map<Text, Account>,
-  advertiser: Text,
-  unit: Unit,
-) -> Bool {
-  payments.get(advertiser) is some(payment)
-    and accounts.get(advertiser) is some(next)
-    and @are_next_days(next.days, advertiser)
-    and payment.unit == unit
-    and payment.settles(next, @settled.paid(advertiser))
-    and next.paid.units == @settled.paid(advertiser).units + payment.due().units
-}
-
-pub spec fn Round.is_payout(self, payout: Payout, unit: Unit) -> Bool {
-  identical(payout.next.rulings, @correction.rulings)
-    and @are_next_auctions(payout.next.auctions)
-    and every advertiser: Text {
-      if @settled.advertisers.has(advertiser) or has_any_placement(@correction.log, advertiser) {
-        @is_paid_in(payout.payments, payout.next.advertisers, advertiser, unit)
-      } else {
-        not payout.payments.has(advertiser) and not payout.next.advertisers.has(advertiser)
-      }
-    }
-}
 
 pub fn Round.new(
   take settled: Settlement,
@@ -406,91 +252,6 @@ pub fn Round.unrepriced_days(self) -> List<time.Date> {
   @settled.days().difference(@days).keys().sorted()
 }
 
-// A day in the log replaces the settled one, so if only part of it were given, its cap could
-// forgive less, and that spending would be refunded.
-fn Round.first_conflict(self) -> DayConflict? {
-  claim if succeeds {
-    match result {
-      some(named) => @is_first_conflict(named)
-      none => every advertiser: Text, day: time.Date { not @has_conflict(advertiser, day) }
-    }
-  }
-
-  claim if fails NoBudget(missing) { @lacks(missing) }
-
-  advertisers = @settled.advertisers.keys().sorted()
-  prove every name: Text { advertisers.has(name) == @settled.advertisers.has(name) }
-  for done, advertiser in advertisers {
-    invariant every name in advertisers[..done] {
-      every day: time.Date { not @has_conflict(name, day) }
-    }
-
-    settled = @settled.advertisers[advertiser].days
-    fresh = @fresh_days(advertiser)
-    days = settled.keys().sorted()
-    prove every date: time.Date {
-      days.has(date) == (@settled.day(advertiser, date) is not none)
-    }
-
-    for at, day in days {
-      invariant every earlier in days[..at] { not @has_conflict(advertiser, earlier) }
-
-      if @days.has(day) and conflict_between(settled[day], fresh.get(day)) is some(reason) {
-        prove every name: Text, date: time.Date {
-          if name < advertiser { not @has_conflict(name, date) }
-        }
-
-        prove every date: time.Date {
-          if date < day { not @has_conflict(advertiser, date) }
-        }
-
-        return DayConflict { advertiser, day, reason }
-      }
-    }
-  }
-
-  none
-}
-
-fn conflict_between(settled: SettledDay, in_log: SettledDay?) -> Conflict? {
-  fresh = in_log else return :no_placement
-  if fresh.budget != settled.budget { return :other_budget(settled.budget, fresh.budget) }
-
-  // More may have been spent, since auctions can arrive late.
-  if fresh.spent < settled.spent { return :less_spent(settled.spent, fresh.spent) }
-  none
-}
-
-// A day's credit stays in the settlement, so an auction that moved to another day would earn a
-// second one. And one that's missing from its day would lose its credit to whatever took its place.
-fn Round.first_misplaced(self) -> AuctionConflict? {
-  claim match result {
-    some(named) => @is_first_misplaced(named)
-    none => every id: Text { not @misplaces(id) }
-  }
-
-  var first: AuctionConflict? = none
-  for auction, day in @settled.auctions {
-    invariant if first is some(named) {
-      @misplaces(named.auction) and @settled.auctions.get(named.auction) == named.day
-    }
-
-    invariant every id: Text {
-      if @misplaces(id) and not _rest.has(id) { first is some(named) and named.auction <= id }
-    }
-
-    logged_day = @auctions.get(auction)
-    prove @misplaces(auction)
-      == not (logged_day == day or (logged_day is none and not @days.has(day)))
-    if logged_day == day or (logged_day is none and not @days.has(day)) { continue }
-    if first is not some(earlier) or auction < earlier.auction {
-      first = AuctionConflict { auction, day, logged_day }
-    }
-  }
-
-  first
-}
-
 fn Round.next_auctions(self) -> Map<Text, time.Date> {
   claim if every id: Text { not @misplaces(id) } { @are_next_auctions(result) }
 
@@ -594,96 +355,4 @@ fn Round.fresh_days(self, advertiser: Text) -> Map<time.Date, SettledDay> {
   }
 
   days
-}
-
-// Whether two rounds have the same log and budgets, and end up with the same rulings.
-pub spec fn Round.corrects_like(self, other: Round) -> Bool {
-  @correction.log == other.correction.log
-    and @correction.budgets == other.correction.budgets
-    and every ruling: Ruling {
-      @correction.rulings.has(ruling) == other.correction.rulings.has(ruling)
-    }
-}
-
-// A round that's run again on the settlement that it made, in the same unit, has nothing due.
-pub proof fn nothing_is_due_twice(
-  first: Round,
-  paid: Payout,
-  second: Round,
-  again: Payout,
-  unit: Unit,
-) {
-  require first.is_payout(paid, unit), second.is_payout(again, unit)
-  require second.settled == paid.next, second.corrects_like(first)
-
-  claim every advertiser, payment in again.payments { payment.due() == 0 } by {
-    second_run_repeats_days(first, paid, second, again, unit, advertiser)
-    same_days_same_credit(again.next.advertisers[advertiser], paid.next.advertisers[advertiser])
-  }
-}
-
-// Whether all that the settlement holds came from this log.
-pub spec fn is_from_log(settlement: Settlement, log: [Auction]) -> Bool {
-  every advertiser: Text, day: time.Date {
-    settlement.day(advertiser, day) is none or has_placement(log, advertiser, day)
-  }
-}
-
-// After any number of rounds on one log, the last gives the same credits as a single round with all
-// of their rulings. The first claim carries the condition on from each round to the next.
-pub proof fn rounds_end_like_one_run(
-  last: Round,
-  by_rounds: Payout,
-  only: Round,
-  at_once: Payout,
-  unit: Unit,
-) {
-  require last.is_payout(by_rounds, unit), is_from_log(last.settled, last.correction.log)
-  require only.is_payout(at_once, unit),
-    only.settled.advertisers.is_empty(),
-    only.corrects_like(last)
-
-  claim is_from_log(by_rounds.next, last.correction.log)
-  claim every advertiser, payment in by_rounds.payments {
-    payment.invalid_views == (at_once.payments.get(advertiser)?.invalid_views else 0)
-      and payment.inflated_prices == (at_once.payments.get(advertiser)?.inflated_prices else 0)
-  } by {
-    fresh_days_agree(only, last, advertiser)
-    if at_once.next.advertisers.get(advertiser) is some(account) {
-      prove only.are_next_days(account.days, advertiser)
-      prove last.are_next_days(by_rounds.next.advertisers[advertiser].days, advertiser)
-      same_days_same_credit(by_rounds.next.advertisers[advertiser], account)
-    }
-  }
-}
-
-// Whether the round lowered a price in this auction, and had it on this day.
-pub spec fn Round.credits(self, auction: Text, day: time.Date) -> Bool {
-  any charge in @correction.ledger.charges {
-    charge.auction == auction
-      and charge.day == day
-      and charge.corrected_price < charge.placement.price
-  }
-}
-
-// Whether each round has its payout, and began with the settlement that the one before it made.
-pub spec fn are_in_turn(rounds: [Round], payouts: [Payout], units: [Unit]) -> Bool {
-  rounds.size == payouts.size == units.size and every at, round in rounds {
-    round.is_payout(payouts[at], units[at]) and (at == 0 or round.settled == payouts[at - 1].next)
-  }
-}
-
-// However many rounds there are, and whatever their logs, no auction earns a credit on two days.
-pub proof fn no_auction_earns_on_two_days(rounds: [Round], payouts: [Payout], units: [Unit]) {
-  require are_in_turn(rounds, payouts, units)
-
-  claim every auction: Text, day: time.Date, other: time.Date {
-    if (any round in rounds { round.credits(auction, day) })
-        and any round in rounds { round.credits(auction, other) } {
-      day == other
-    }
-  } by {
-    credits_are_remembered(rounds, payouts, units, auction, day)
-    credits_are_remembered(rounds, payouts, units, auction, other)
-  }
 }
