@@ -105,21 +105,21 @@ pub fn Round.statements(self) -> Map<Text, Statement>
 
   // No day is accepted with a conflict, and the first that has one is named.
   claim if succeeds {
-    every advertiser: Text, day: time.Date { not @has_conflict(advertiser, day) }
+    every advertiser: Text, day: time.Date { not @has_day_conflict(advertiser, day) }
   }
 
-  claim if fails DayConflict(named) { @is_first_conflict(named) }
+  claim if fails DayConflict(named) { @is_first_day_conflict(named) }
 
   // No remembered auction is accepted on another day, or missing from its own.
   claim if succeeds {
-    every id: Text { not @misplaces(id) }
+    every id: Text { not @has_auction_conflict(id) }
   }
 
-  claim if fails AuctionConflict(named) { @is_first_misplaced(named) }
+  claim if fails AuctionConflict(named) { @is_first_auction_conflict(named) }
 
   statements = @correction.statements()
-  if @first_conflict() is some(conflict) { fail conflict }
-  if @first_misplaced() is some(conflict) { fail conflict }
+  if @first_day_conflict() is some(conflict) { fail conflict }
+  if @first_auction_conflict() is some(conflict) { fail conflict }
 
   // One log's credits always fit, so only a settled advertiser's can be too large.
   for advertiser, _ in @settled.advertisers {
@@ -184,17 +184,17 @@ pub fn Round.payout(self, unit: Unit = :millionth) -> Payout
   }
 
   claim if succeeds {
-    every advertiser: Text, day: time.Date { not @has_conflict(advertiser, day) }
+    every advertiser: Text, day: time.Date { not @has_day_conflict(advertiser, day) }
   }
 
-  claim if fails DayConflict(named) { @is_first_conflict(named) }
+  claim if fails DayConflict(named) { @is_first_day_conflict(named) }
 
   // No remembered auction is accepted on another day, or missing from its own.
   claim if succeeds {
-    every id: Text { not @misplaces(id) }
+    every id: Text { not @has_auction_conflict(id) }
   }
 
-  claim if fails AuctionConflict(named) { @is_first_misplaced(named) }
+  claim if fails AuctionConflict(named) { @is_first_auction_conflict(named) }
 
   statements = @statements()
   var advertisers = Set.of(@settled.advertisers.keys())
@@ -253,7 +253,7 @@ pub fn Round.unrepriced_days(self) -> List<time.Date> {
 }
 
 fn Round.next_auctions(self) -> Map<Text, time.Date> {
-  claim if every id: Text { not @misplaces(id) } { @are_next_auctions(result) }
+  claim if every id: Text { not @has_auction_conflict(id) } { @are_next_auctions(result) }
 
   var auctions = copy @settled.auctions
   for id, day in @auctions {

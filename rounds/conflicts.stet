@@ -2,9 +2,9 @@
 part of rounds
 
 // The log has an auction on a settled day, and can't be all of that day as it was settled.
-pub data DayConflict { advertiser: Text, day: time.Date, reason: Conflict }
+pub data DayConflict { advertiser: Text, day: time.Date, reason: DayConflictReason }
 
-pub type Conflict =
+pub type DayConflictReason =
   | no_placement
   | other_budget(settled: Amount, now: Amount)
   | less_spent(settled: Amount, now: Amount)
@@ -23,11 +23,11 @@ DayConflict is Shown {
 
 // A day in the log replaces the settled one, so if only part of it were given, its cap could
 // forgive less, and that spending would be refunded.
-fn Round.first_conflict(self) -> DayConflict? {
+fn Round.first_day_conflict(self) -> DayConflict? {
   claim if succeeds {
     match result {
-      some(named) => @is_first_conflict(named)
-      none => every advertiser: Text, day: time.Date { not @has_conflict(advertiser, day) }
+      some(named) => @is_first_day_conflict(named)
+      none => every advertiser: Text, day: time.Date { not @has_day_conflict(advertiser, day) }
     }
   }
 
@@ -37,7 +37,7 @@ fn Round.first_conflict(self) -> DayConflict? {
   prove every name: Text { advertisers.has(name) == @settled.advertisers.has(name) }
   for done, advertiser in advertisers {
     invariant every name in advertisers[..done] {
-      every day: time.Date { not @has_conflict(name, day) }
+      every day: time.Date { not @has_day_conflict(name, day) }
     }
 
     settled = @settled.advertisers[advertiser].days
@@ -48,15 +48,15 @@ fn Round.first_conflict(self) -> DayConflict? {
     }
 
     for at, day in days {
-      invariant every earlier in days[..at] { not @has_conflict(advertiser, earlier) }
+      invariant every earlier in days[..at] { not @has_day_conflict(advertiser, earlier) }
 
-      if @days.has(day) and conflict_between(settled[day], fresh.get(day)) is some(reason) {
+      if @days.has(day) and day_conflict_reason(settled[day], fresh.get(day)) is some(reason) {
         prove every name: Text, date: time.Date {
-          if name < advertiser { not @has_conflict(name, date) }
+          if name < advertiser { not @has_day_conflict(name, date) }
         }
 
         prove every date: time.Date {
-          if date < day { not @has_conflict(advertiser, date) }
+          if date < day { not @has_day_conflict(advertiser, date) }
         }
 
         return DayConflict { advertiser, day, reason }
@@ -67,7 +67,7 @@ fn Round.first_conflict(self) -> DayConflict? {
   none
 }
 
-fn conflict_between(settled: SettledDay, in_log: SettledDay?) -> Conflict? {
+fn day_conflict_reason(settled: SettledDay, in_log: SettledDay?) -> DayConflictReason? {
   fresh = in_log else return :no_placement
   if fresh.budget != settled.budget { return :other_budget(settled.budget, fresh.budget) }
 
@@ -93,26 +93,29 @@ AuctionConflict is Shown {
 
 // A day's credit stays in the settlement, so an auction that moved to another day would earn a
 // second one. And one that's missing from its day would lose its credit to whatever took its place.
-fn Round.first_misplaced(self) -> AuctionConflict? {
+fn Round.first_auction_conflict(self) -> AuctionConflict? {
   claim match result {
-    some(named) => @is_first_misplaced(named)
-    none => every id: Text { not @misplaces(id) }
+    some(named) => @is_first_auction_conflict(named)
+    none => every id: Text { not @has_auction_conflict(id) }
   }
 
   var first: AuctionConflict? = none
   for auction, day in @settled.auctions {
     invariant if first is some(named) {
-      @misplaces(named.auction) and @settled.auctions.get(named.auction) == named.day
+      @has_auction_conflict(named.auction) and @settled.auctions.get(named.auction) == named.day
     }
 
     invariant every id: Text {
-      if @misplaces(id) and not _rest.has(id) { first is some(named) and named.auction <= id }
+      if @has_auction_conflict(id) and not _rest.has(id) {
+        first is some(named) and named.auction <= id
+      }
     }
 
     logged_day = @auctions.get(auction)
-    prove @misplaces(auction)
-      == not (logged_day == day or (logged_day is none and not @days.has(day)))
-    if logged_day == day or (logged_day is none and not @days.has(day)) { continue }
+    is_conflict = if logged_day is none { @days.has(day) } else { logged_day != day }
+    prove is_conflict == @has_auction_conflict(auction)
+    if not is_conflict { continue }
+
     if first is not some(earlier) or auction < earlier.auction {
       first = AuctionConflict { auction, day, logged_day }
     }

@@ -42,7 +42,7 @@ test "that holds even if it spent nothing, or is fraudulent" {
   }
 }
 
-test "the first conflict is named, by advertiser and then by day" {
+test "the first day with a conflict is named, by advertiser and then by day" {
   bob_wins = auction_of("c1", [won("bob", 5, 1, 1)], day: 1)
   settled = round_on(Settlement.empty(), [bob_wins, b1(), a1()]).payout().next
   empty_days = [5, 1, 4].map(day => auction_of("e{day}", [], day))
@@ -61,7 +61,7 @@ test "the first auction that's moved or missing is named, by id" {
     == `auction "b" was settled for 2027-01-01, but the log has it on 2027-01-04`
 }
 
-test "that comes after a day that disagrees, and before a credit that's too large" {
+test "that comes after a day's conflict, and before a credit that's too large" {
   most = largest_amount
   day = SettledDay { spent: most, budget: most, invalid_views: most, inflated_prices: 0 }
   var settled = Settlement.empty()

@@ -9,7 +9,7 @@ pub spec fn Round.lacks(self, missing: NoBudget) -> Bool {
 
 // Whether the log has this settled day without the advertiser's placements, at another budget or
 // with less spent.
-pub spec fn Round.has_conflict(self, advertiser: Text, day: time.Date) -> Bool {
+pub spec fn Round.has_day_conflict(self, advertiser: Text, day: time.Date) -> Bool {
   settled = @settled.day(advertiser, day) else return false
 
   has_day(@correction.log, day)
@@ -19,27 +19,27 @@ pub spec fn Round.has_conflict(self, advertiser: Text, day: time.Date) -> Bool {
         >= settled.spent.units)
 }
 
-pub spec fn Round.is_first_conflict(self, named: DayConflict) -> Bool {
-  @has_conflict(named.advertiser, named.day) and every advertiser: Text, day: time.Date {
+pub spec fn Round.is_first_day_conflict(self, named: DayConflict) -> Bool {
+  @has_day_conflict(named.advertiser, named.day) and every advertiser: Text, day: time.Date {
     if advertiser < named.advertiser or (advertiser == named.advertiser and day < named.day) {
-      not @has_conflict(advertiser, day)
+      not @has_day_conflict(advertiser, day)
     }
   }
 }
 
 // Whether the log has this remembered auction or its day, and doesn't have it on that day.
-pub spec fn Round.misplaces(self, id: Text) -> Bool {
+pub spec fn Round.has_auction_conflict(self, id: Text) -> Bool {
   day = @settled.auctions.get(id) else return false
 
   (has_auction(@correction.log, id) or has_day(@correction.log, day))
     and not has_auction_on(@correction.log, id, day)
 }
 
-pub spec fn Round.is_first_misplaced(self, named: AuctionConflict) -> Bool {
-  @misplaces(named.auction)
+pub spec fn Round.is_first_auction_conflict(self, named: AuctionConflict) -> Bool {
+  @has_auction_conflict(named.auction)
     and @settled.auctions.get(named.auction) == named.day
     and every id: Text {
-      if id < named.auction { not @misplaces(id) }
+      if id < named.auction { not @has_auction_conflict(id) }
     }
 }
 
