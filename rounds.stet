@@ -256,19 +256,7 @@ fn Round.next_auctions(self) -> Map<Text, time.Date> {
   claim if every id: Text { not @has_auction_conflict(id) } { @are_next_auctions(result) }
 
   var auctions = copy @settled.auctions
-  for id, day in @auctions {
-    invariant every other: Text {
-      auctions.get(other)
-        == if @auctions.has(other) and not _rest.has(other) {
-          @auctions.get(other)
-        } else {
-          @settled.auctions.get(other)
-        }
-    }
-
-    auctions[id] = day
-  }
-
+  overlay(edit auctions, @auctions)
   auctions
 }
 
@@ -292,21 +280,7 @@ fn Round.corrected_account(self, advertiser: Text) -> Account {
       or @is_next_day(account.days.get(day), advertiser, day)
   }
 
-  spec kept_days = account.days
-  fresh_days = @fresh_days(advertiser)
-  for day, fresh in fresh_days {
-    invariant every date: time.Date {
-      account.days.get(date)
-        == if fresh_days.has(date) and not _rest.has(date) {
-          fresh_days.get(date)
-        } else {
-          kept_days.get(date)
-        }
-    }
-
-    account.days[day] = fresh
-  }
-
+  overlay(edit account.days, @fresh_days(advertiser))
   account
 }
 
@@ -355,4 +329,24 @@ fn Round.fresh_days(self, advertiser: Text) -> Map<time.Date, SettledDay> {
   }
 
   days
+}
+
+// Adds the entries of `newer` to the map, in place of any that have the same keys.
+fn overlay<K: Key + Copy + Owned, V: Equal + Copy + Owned>(edit map: Map<K, V>, newer: Map<K, V>) {
+  claim every key: K {
+    map.get(key) == if newer.has(key) { newer.get(key) } else { (old map).get(key) }
+  }
+
+  for key, value in newer {
+    invariant every other: K {
+      map.get(other)
+        == if newer.has(other) and not _rest.has(other) {
+          newer.get(other)
+        } else {
+          (old map).get(other)
+        }
+    }
+
+    map[key] = value
+  }
 }

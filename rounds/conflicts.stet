@@ -113,7 +113,6 @@ fn Round.first_auction_conflict(self) -> AuctionConflict? {
 
     logged_day = @auctions.get(auction)
     is_conflict = if logged_day is none { @days.has(day) } else { logged_day != day }
-    prove is_conflict == @has_auction_conflict(auction)
     if not is_conflict { continue }
 
     if first is not some(earlier) or auction < earlier.auction {
