@@ -103,19 +103,30 @@ pub fn Round.statements(self) -> Map<Text, Statement>
     fails UnmatchedRuling | NoBudget | DayConflict | AuctionConflict | CreditTooLarge {
   claim if succeeds { @are_statements(result) }
 
-  // No day is accepted with a conflict, and the first that has one is named.
+  // No input is accepted with an unmatched ruling or a conflict.
+  claim if succeeds {
+    every ruling: Ruling {
+      not is_unmatched(ruling, @correction.new_rulings, @correction.log)
+    }
+  }
+
   claim if succeeds {
     every advertiser: Text, day: time.Date { not @has_day_conflict(advertiser, day) }
   }
 
-  claim if fails DayConflict(named) { @is_first_day_conflict(named) }
-
-  // No remembered auction is accepted on another day, or missing from its own.
   claim if succeeds {
     every id: Text { not @has_auction_conflict(id) }
   }
 
+  // It's refused only for a fault that the input has.
+  claim if fails UnmatchedRuling { ruling } {
+    is_unmatched(ruling, @correction.new_rulings, @correction.log)
+  }
+
+  claim if fails NoBudget(missing) { @lacks(missing) }
+  claim if fails DayConflict(named) { @is_first_day_conflict(named) }
   claim if fails AuctionConflict(named) { @is_first_auction_conflict(named) }
+  claim if fails CreditTooLarge { advertiser } { @has_too_much_credit(advertiser) }
 
   statements = @correction.statements()
   if @first_day_conflict() is some(conflict) { fail conflict }
@@ -134,67 +145,17 @@ pub fn Round.statements(self) -> Map<Text, Statement>
 pub fn Round.payout(self, unit: Unit = :millionth) -> Payout
     fails UnmatchedRuling | NoBudget | DayConflict | AuctionConflict | CreditTooLarge {
   claim if succeeds { @is_payout(result, unit) }
+  claim if succeeds { @pays_within_credit(result) }
+  claim if succeeds { @gives_fraud_no_credit(result) }
+  claim if succeeds { result.leaves_nobody_a_cent_short() }
+  claim if succeeds and unit is :cent { result.is_in_whole_cents() }
 
-  // What's been paid never falls, and only rises to meet the credit.
-  claim if succeeds {
-    every advertiser: Text { result.next.paid(advertiser) >= @settled.paid(advertiser) }
+  // It refuses what `statements` does, and otherwise only a credit that's too large.
+  claim if @statements() fails refusal {
+    fails refusal
+  } else {
+    succeeds or (fails CreditTooLarge { advertiser } and @has_too_much_credit(advertiser))
   }
-
-  claim if succeeds {
-    every advertiser, payment in result.payments {
-      payment.due() == 0
-        or @settled.paid(advertiser).units + payment.due().units
-          <= result.next.advertisers[advertiser].credit()
-    }
-  }
-
-  // In cents, a bank can send what's due, and nobody is left a cent short.
-  claim if succeeds and unit is :cent {
-    every _, payment in result.payments { payment.due().units % 10_000 == 0 }
-  }
-
-  claim if succeeds {
-    every _, account in result.next.advertisers { account.credit() - account.paid.units < 10_000 }
-  }
-
-  // A fraudulent bidder has no credit on any day, kept or fresh.
-  claim if succeeds {
-    every advertiser, account in result.next.advertisers {
-      if @correction.rulings.fraudulent_bidders.has(advertiser) { account.has_no_credit() }
-    }
-  }
-
-  // It's refused only for a fault that the input has.
-  claim if fails UnmatchedRuling { ruling } {
-    is_unmatched(ruling, @correction.new_rulings, @correction.log)
-  }
-
-  claim if fails NoBudget(missing) { @lacks(missing) }
-
-  claim if fails CreditTooLarge { advertiser } {
-    any account: Account {
-      @are_next_days(account.days, advertiser) and account.credit() > largest_amount.units
-    }
-  }
-
-  claim if succeeds {
-    every ruling: Ruling {
-      not is_unmatched(ruling, @correction.new_rulings, @correction.log)
-    }
-  }
-
-  claim if succeeds {
-    every advertiser: Text, day: time.Date { not @has_day_conflict(advertiser, day) }
-  }
-
-  claim if fails DayConflict(named) { @is_first_day_conflict(named) }
-
-  // No remembered auction is accepted on another day, or missing from its own.
-  claim if succeeds {
-    every id: Text { not @has_auction_conflict(id) }
-  }
-
-  claim if fails AuctionConflict(named) { @is_first_auction_conflict(named) }
 
   statements = @statements()
   var advertisers = Set.of(@settled.advertisers.keys())

@@ -123,3 +123,35 @@ pub spec fn Round.is_payout(self, payout: Payout, unit: Unit) -> Bool {
       }
     }
 }
+
+pub spec fn Round.has_too_much_credit(self, advertiser: Text) -> Bool {
+  any account: Account {
+    @are_next_days(account.days, advertiser) and account.credit() > largest_amount.units
+  }
+}
+
+// Whether what's been paid never falls, and only rises to meet the credit.
+pub spec fn Round.pays_within_credit(self, payout: Payout) -> Bool {
+  (every advertiser: Text { payout.next.paid(advertiser) >= @settled.paid(advertiser) })
+    and every advertiser, payment in payout.payments {
+      payment.due() == 0
+        or (payout.next.advertisers.get(advertiser) is some(account)
+          and @settled.paid(advertiser).units + payment.due().units <= account.credit())
+    }
+}
+
+// Whether no fraudulent bidder has a credit on any day, kept or fresh.
+pub spec fn Round.gives_fraud_no_credit(self, payout: Payout) -> Bool {
+  every advertiser, account in payout.next.advertisers {
+    if @correction.rulings.fraudulent_bidders.has(advertiser) { account.has_no_credit() }
+  }
+}
+
+pub spec fn Payout.leaves_nobody_a_cent_short(self) -> Bool {
+  every _, account in @next.advertisers { account.credit() - account.paid.units < 10_000 }
+}
+
+// Whether a bank can send what's due.
+pub spec fn Payout.is_in_whole_cents(self) -> Bool {
+  every _, payment in @payments { payment.due().units % 10_000 == 0 }
+}
