@@ -1,6 +1,6 @@
 import ./auction { Amount, largest_amount }
 import ./samples {
-  a1, a2, ann_wins, auction_of, b1, january, lost, odd_a1, odd_b1, rulings_of, won,
+  a1, a2, ann_wins, auction_of, b1, inflated, january, lost, odd_b1, rulings_of, won,
 }
 
 fn round_on(
@@ -159,7 +159,7 @@ test "a withdrawn ruling's credit stays due on a kept day, until that day is giv
 // Ann's credit for the first of these is 1.007 if bot is fraudulent, and 2.006 for the second if
 // her view is invalid.
 fn odd_first_round() -> Round {
-  round_on(Settlement.empty(), [odd_a1()], rulings_of(["bot"]))
+  round_on(Settlement.empty(), [inflated("a1", 4)], rulings_of(["bot"]))
 }
 
 fn odd_second_round(settled: Settlement) -> Round {
@@ -181,7 +181,7 @@ test "a round in cents keeps a fraction of a cent that was already paid" {
   exact = odd_first_round().payout().next
   expect exact.advertisers["ann"].paid == 1.007
 
-  again = round_on(exact, [odd_a1()]).payout(:cent)
+  again = round_on(exact, [inflated("a1", 4)]).payout(:cent)
   expect again.row() == [0, 1, 1, 1, 0, 0]
   expect again.next == exact
 }

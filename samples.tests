@@ -44,10 +44,17 @@ pub fn ann_wins(id: Str, price: Amount, losers: [Bid], day: Int = 4) -> Auction 
   auction_of(id, [boots] + losers, day)
 }
 
+// Ann is charged 3, and bot doesn't bid.
+pub fn honest(id: Str, day: Int) -> Auction { ann_wins(id, 3, [lost("bob", 3)], day) }
+
+// Ann is charged 4, and her credit is 1.007 if bot is fraudulent.
+pub fn inflated(id: Str, day: Int) -> Auction {
+  ann_wins(id, 4, [lost("bot", 4), lost("cy", 2.993)], day)
+}
+
 pub fn a1() -> Auction { ann_wins("a1", 4, [lost("bot", 4), lost("cy", 2)]) }
-pub fn a2() -> Auction { ann_wins("a2", 3, [lost("bob", 3)]) }
+pub fn a2() -> Auction { honest("a2", 4) }
 pub fn b1() -> Auction { ann_wins("b1", 2, [lost("bob", 2)], day: 5) }
 
-// Auctions whose credits aren't whole cents.
-pub fn odd_a1() -> Auction { ann_wins("a1", 4, [lost("bot", 4), lost("cy", 2.993)]) }
+// This is b1 at a price that isn't whole cents.
 pub fn odd_b1() -> Auction { ann_wins("b1", 2.006, [lost("bob", 2.006)], day: 5) }

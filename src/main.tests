@@ -8,7 +8,7 @@ import server/scenarios {
 import ../auction { Amount, Bid, Money, Quality, Slot, largest_amount }
 import ../model { World, busy_world }
 import ../samples {
-  a1, a2, ann_wins, auction_of, b1, january, lost, odd_a1, odd_b1, rulings_of, won,
+  a1, a2, ann_wins, auction_of, b1, january, lost, honest, inflated, odd_b1, rulings_of, won,
 }
 import ../settlement { Account, SettledDay }
 
@@ -518,7 +518,7 @@ test "an option that's given twice is refused, so that no file is ignored" with 
   with_tool(() => {
     write_file("empty", `{}`)
     expect run_command("log {files} --by day {option} {value}")
-      == CommandResult { exit_code: 2, stderr: "reprice: {option} was given twice (see --help)\n" }
+      == wrong_options("{option} was given twice")
   })
 }
 
@@ -551,16 +551,16 @@ const a2_is_invalid = `{"invalid_views":[{"auction":"a2","ad":"boots"}]}`
 const b1_is_invalid = `{"invalid_views":[{"auction":"b1","ad":"boots"}]}`
 
 // What a first round on a1 and a2 settles, if bot is fraudulent.
-const first_settlement = `{"rulings": {"fraudulent_bidders": ["bot"]},`
+const earlier_settlement = `{"rulings": {"fraudulent_bidders": ["bot"]},`
   + `"advertisers": {"ann": {"paid": 1, "days": {"2027-01-04":`
   + `{"spent": 7, "budget": 6, "invalid_views": 0, "inflated_prices": 1}}}},`
   + `"auctions": {"a1": "2027-01-04"}}`
 
-// Runs a scene in which Ann's budget is 6, and that settlement is in the file "first".
+// Runs a scene in which Ann's budget is 6, and that settlement is in the file "earlier".
 fn with_settlement(scene: fn()) {
   with_tool(() => {
     write_file("budgets", `{"ann":{"daily":6}}`)
-    write_file("first", first_settlement)
+    write_file("earlier", earlier_settlement)
     scene()
   })
 }
@@ -570,36 +570,43 @@ fn run_round(log: [Auction], rulings: Str, options: Str) -> CommandResult {
   run_command("{files} {options}", log.map(auction => json.encode(auction)).join("\n"))
 }
 
-fn ann_is_paid(amounts: [Amount]) -> CommandResult {
+fn pay(log: [Auction], rulings: Str, options: Str) -> CommandResult {
+  run_round(log, rulings, "--by payment {options}")
+}
+
+// A report of payments with these rows, and no warning.
+fn payments(rows: Str) -> CommandResult {
   CommandResult {
-    stdout: "advertiser,invalid_views,inflated_prices,credit,paid,due,overpaid\n"
-      + "ann,{amounts.map(amount => amount.text()).join(",")}\n",
+    stdout: "advertiser,invalid_views,inflated_prices,credit,paid,due,overpaid\n{rows}\n",
   }
+}
+
+// The amounts are Ann's invalid views, inflated prices, credit, paid, due and overpaid.
+fn ann_is_paid(amounts: [Amount]) -> CommandResult {
+  payments("ann,{amounts.map(amount => amount.text()).join(",")}")
 }
 
 test "with no settlement, all of a credit is due" with scenarios {
   with_settlement(() => {
-    expect run_round([a1(), a2()], bot_is_fraudulent, "--by payment --first")
-      == ann_is_paid([0, 1, 1, 0, 1, 0])
+    expect pay([a1(), a2()], bot_is_fraudulent, "--first") == ann_is_paid([0, 1, 1, 0, 1, 0])
   })
 }
 
 test "the settlement's rulings apply in every report" with scenarios {
   log = [a1(), a2()]
   with_settlement(() => {
-    expect run_round(log, a2_is_invalid, "--settled first --by payment")
-      == ann_is_paid([2, 2, 4, 1, 3, 0])
-    expect run_round(log, a2_is_invalid, "--settled first --by advertiser")
+    expect pay(log, a2_is_invalid, "--settled earlier") == ann_is_paid([2, 2, 4, 1, 3, 0])
+    expect run_round(log, a2_is_invalid, "--settled earlier --by advertiser")
       == CommandResult { stdout: header + "ann,6.000000,2.000000,2.000000,4.000000,2.000000\n" }
-    expect run_round(log, a2_is_invalid, "--settled first --by day").stdout.lines()[1..]
+    expect run_round(log, a2_is_invalid, "--settled earlier --by day").stdout.lines()[1..]
       == ["ann,2027-01-04,6.000000,2.000000,2.000000,4.000000,2.000000"]
-    expect run_round(log, a2_is_invalid, "--settled first --by placement").stdout.lines()[1]
+    expect run_round(log, a2_is_invalid, "--settled earlier --by placement").stdout.lines()[1]
       == "a1,2027-01-04,1,ann,boots,4.000000,2.000000,repriced"
   })
 }
 
 test "every report is refused if a settled day has less spent or another budget" with scenarios {
-  options = "--settled first --by {each(Rows.all).name}"
+  options = "--settled earlier --by {each(Rows.all).name}"
   settled = `"ann" was settled for 2027-01-04`
   with_settlement(() => {
     expect run_round([a1()], no_rulings, options)
@@ -613,22 +620,19 @@ test "every report is refused if a settled day has less spent or another budget"
 
 test "a settled day may gain a late auction" with scenarios {
   with_settlement(() => {
-    expect run_round(
-      [a1(), a2(), ann_wins("a3", 0.5, [])],
-      no_rulings,
-      "--settled first --by payment",
-    ) == ann_is_paid([0, 0.5, 0.5, 1, 0, 0.5])
+    expect pay([a1(), a2(), ann_wins("a3", 0.5, [])], no_rulings, "--settled earlier")
+      == ann_is_paid([0, 0.5, 0.5, 1, 0, 0.5])
   })
 }
 
 test "a settlement may be edited, to lower what was paid or withdraw a ruling" with scenarios {
-  options = "--settled edited --by payment"
+  options = "--settled edited"
   with_settlement(() => {
-    write_file("edited", first_settlement.replace(`"paid": 1`, `"paid": 0.25`))
-    expect run_round([], no_rulings, options) == ann_is_paid([0, 1, 1, 0.25, 0.75, 0])
+    write_file("edited", earlier_settlement.replace(`"paid": 1`, `"paid": 0.25`))
+    expect pay([], no_rulings, options) == ann_is_paid([0, 1, 1, 0.25, 0.75, 0])
 
-    write_file("edited", first_settlement.replace(`"bot"`, ""))
-    expect run_round([a1(), a2()], no_rulings, options) == ann_is_paid([0, 0, 0, 1, 0, 1])
+    write_file("edited", earlier_settlement.replace(`"bot"`, ""))
+    expect pay([a1(), a2()], no_rulings, options) == ann_is_paid([0, 0, 0, 1, 0, 1])
   })
 }
 
@@ -653,7 +657,7 @@ test "a settlement is checked as strictly as the other input" with scenarios {
     (`["bot"]`, `["bot", "bot"]`, "rulings.fraudulent_bidders[1]: appears twice"),
   )
   with_settlement(() => {
-    write_file("edited", first_settlement.replace(from, to))
+    write_file("edited", earlier_settlement.replace(from, to))
     for rows in Rows.all {
       expect run_round([], no_rulings, "--settled edited --by {rows.name}")
         == refused("settlement at {message}")
@@ -663,12 +667,12 @@ test "a settlement is checked as strictly as the other input" with scenarios {
 
 test "a settlement that's missing or blank isn't taken to be empty" with scenarios {
   with_settlement(() => {
-    expect run_round([], no_rulings, "--settled x --by payment")
+    expect pay([], no_rulings, "--settled x")
       == CommandResult { exit_code: 2, stderr: "reprice: \"x\": no such file or folder\n" }
 
     for text in ["", `{}`] {
       write_file("x", text)
-      expect run_round([], no_rulings, "--settled x --by payment").exit_code == 1
+      expect pay([], no_rulings, "--settled x").exit_code == 1
     }
   })
 }
@@ -678,7 +682,7 @@ test "every report is refused if a credit would pass the limit" with scenarios {
   with_settlement(() => {
     write_file(
       "large",
-      first_settlement
+      earlier_settlement
         .replace(": 7", ": {most}")
         .replace(": 6", ": {most}")
         .replace("1}", "{most}}"),
@@ -692,41 +696,34 @@ fn saved(path: Str) -> Settlement {
   json.decode_strict<Settlement>(read_file(path) else panic("it was saved"))
 }
 
-// Pays a round on the settlement in one file, and saves the next in another.
-fn pay(log: [Auction], rulings: Str, from: Str, to: Str) -> CommandResult {
-  run_round(log, rulings, "--settled {from} --by payment --save {to}")
-}
-
-fn pay_first(log: [Auction], rulings: Str, to: Str) -> CommandResult {
-  run_round(log, rulings, "--first --by payment --save {to}")
-}
-
-fn pay_first_round(to: Str) -> CommandResult { pay_first([a1(), a2()], bot_is_fraudulent, to) }
-
 test "a round that's run again on what it saved has nothing due" with scenarios {
   with_settlement(() => {
-    expect pay_first_round("one") == ann_is_paid([0, 1, 1, 0, 1, 0])
-    expect saved("one") == saved("first")
-    expect pay([a2(), a1()], bot_is_fraudulent, "one", "again") == ann_is_paid([0, 1, 1, 1, 0, 0])
+    expect pay([a1(), a2()], bot_is_fraudulent, "--first --save one")
+      == ann_is_paid([0, 1, 1, 0, 1, 0])
+    expect saved("one") == saved("earlier")
+    expect pay([a2(), a1()], bot_is_fraudulent, "--settled one --save again")
+      == ann_is_paid([0, 1, 1, 1, 0, 0])
     expect read_file("again") == read_file("one")
   })
 }
 
 test "a third round keeps the days and rulings of the first two" with scenarios {
   with_settlement(() => {
-    expect pay([a1(), a2()], a2_is_invalid, "first", "two") == ann_is_paid([2, 2, 4, 1, 3, 0])
+    expect pay([a1(), a2()], a2_is_invalid, "--settled earlier --save two")
+      == ann_is_paid([2, 2, 4, 1, 3, 0])
     expect saved("two").advertisers["ann"].paid == 4
 
-    expect pay([b1()], b1_is_invalid, "two", "three") == ann_is_paid([4, 2, 6, 4, 2, 0])
+    expect pay([b1()], b1_is_invalid, "--settled two --save three")
+      == ann_is_paid([4, 2, 6, 4, 2, 0])
     expect saved("three").advertisers["ann"].days.keys() == [january(4), january(5)]
     expect saved("three").rulings == rulings_of(["bot"], views: [("a2", "boots"), ("b1", "boots")])
     expect run_round([b1()], b1_is_invalid, "--settled two --by day").stdout.lines()[1..]
       == ["ann,2027-01-05,2.000000,2.000000,0.000000,2.000000,0.000000"]
 
     repeated = `{"fraudulent_bidders":["bot"],` + b1_is_invalid[1..]
-    expect pay([b1()], repeated, "two", "same") == ann_is_paid([4, 2, 6, 4, 2, 0])
+    expect pay([b1()], repeated, "--settled two --save same") == ann_is_paid([4, 2, 6, 4, 2, 0])
     expect read_file("same") == read_file("three")
-    expect pay([b1()], repeated.replace("bot", "bto"), "two", "typo")
+    expect pay([b1()], repeated.replace("bot", "bto"), "--settled two --save typo")
       == refused(`the fraudulent bidder "bto" has no bid in the log`)
     expect read_file("typo") is none
   })
@@ -735,19 +732,22 @@ test "a third round keeps the days and rulings of the first two" with scenarios 
 test "an overpayment is saved as paid, and set against a later credit" with scenarios {
   own_bid = `{"invalid_bids":[{"auction":"a1","ad":"boots"}]}`
   with_settlement(() => {
-    expect pay([a1(), a2()], own_bid, "first", "over") == ann_is_paid([0, 0, 0, 1, 0, 1])
+    expect pay([a1(), a2()], own_bid, "--settled earlier --save over")
+      == ann_is_paid([0, 0, 0, 1, 0, 1])
     expect saved("over").advertisers["ann"].paid == 1
-    expect pay([b1()], b1_is_invalid, "over", "next") == ann_is_paid([2, 0, 2, 1, 1, 0])
+    expect pay([b1()], b1_is_invalid, "--settled over --save next")
+      == ann_is_paid([2, 0, 2, 1, 1, 0])
   })
 }
 
 test "a fraudulent bidder's kept day is saved with no credit" with scenarios {
   with_settlement(() => {
-    _ = pay([a1(), a2()], a2_is_invalid, "first", "two")
-    expect pay([b1()], `{"fraudulent_bidders":["ann"]}`, "two", "three") == CommandResult {
-      ..ann_is_paid([0, 0, 0, 4, 0, 4]),
-      stderr: warning_of_kept_days("1, from 2027-01-04 to 2027-01-04"),
-    }
+    _ = pay([a1(), a2()], a2_is_invalid, "--settled earlier --save two")
+    expect pay([b1()], `{"fraudulent_bidders":["ann"]}`, "--settled two --save three")
+      == CommandResult {
+        ..ann_is_paid([0, 0, 0, 4, 0, 4]),
+        stderr: warning_of_kept_days("1, from 2027-01-04 to 2027-01-04"),
+      }
 
     expect saved("three").advertisers["ann"].days[january(4)]
       == SettledDay { spent: 7, budget: 6, invalid_views: 0, inflated_prices: 0 }
@@ -761,10 +761,10 @@ test "a name is saved exactly, and not as the report shows it" with scenarios {
   )
   with_settlement(() => {
     write_file("budgets", `{"=ann\n":{"daily":6}}`)
-    expect run_round(log, bot_is_fraudulent, "--by payment --first --save one").stdout.lines()[1..]
+    expect pay(log, bot_is_fraudulent, "--first --save one").stdout.lines()[1..]
       == [`"'=ann\u{a}","0.000000","1.000000","1.000000","0.000000","1.000000","0.000000"`]
     expect saved("one").advertisers.keys() == [name]
-    expect pay(log, bot_is_fraudulent, "one", "two").stdout.lines()[1..]
+    expect pay(log, bot_is_fraudulent, "--settled one --save two").stdout.lines()[1..]
       == [`"'=ann\u{a}","0.000000","1.000000","1.000000","1.000000","0.000000","0.000000"`]
   })
 }
@@ -772,19 +772,17 @@ test "a name is saved exactly, and not as the report shows it" with scenarios {
 test "--save never replaces a file, and needs --by payment" with scenarios {
   taken = CommandResult {
     exit_code: 2,
-    stderr: "reprice: first is already there, and --save never replaces a file\n",
+    stderr: "reprice: earlier is already there, and --save never replaces a file\n",
   }
 
   with_settlement(() => {
-    expect pay_first_round("first") == taken
-    expect pay([a1(), a2()], a2_is_invalid, "first", "first") == taken
-    expect read_file("first") == first_settlement
+    expect pay([a1(), a2()], bot_is_fraudulent, "--first --save earlier") == taken
+    expect pay([a1(), a2()], a2_is_invalid, "--settled earlier --save earlier") == taken
+    expect read_file("earlier") == earlier_settlement
 
     for by in ["", "--by advertiser", "--by day", "--by placement"] {
-      expect run_round([a1(), a2()], bot_is_fraudulent, "{by} --save one") == CommandResult {
-        exit_code: 2,
-        stderr: "reprice: --save needs --by payment (see --help)\n",
-      }
+      expect run_round([a1(), a2()], bot_is_fraudulent, "{by} --save one")
+        == wrong_options("--save needs --by payment")
     }
 
     expect read_file("one") is none
@@ -793,7 +791,7 @@ test "--save never replaces a file, and needs --by payment" with scenarios {
 
 test "a missing folder exits with 3" with scenarios {
   with_settlement(() => {
-    ran = pay_first_round("gone/one")
+    ran = pay([a1(), a2()], bot_is_fraudulent, "--first --save gone/one")
     expect (ran.exit_code, ran.stderr)
       == (3, "reprice: the settlement wasn't saved: \"gone/one\": no such file or folder\n")
     expect read_file("gone/one") is none
@@ -815,9 +813,9 @@ test "a disk that fails at any step of the save leaves no file" with scenarios {
     for step in 0..12 {
       main_host().edit_disk(disk => disk.failing_changes = [step])
       before = main_host().edit_disk(disk => disk.files.size)
-      code = pay_first_round("s{step}").exit_code
+      code = pay([a1(), a2()], bot_is_fraudulent, "--first --save s{step}").exit_code
       if code == 0 {
-        expect saved("s{step}") == saved("first")
+        expect saved("s{step}") == saved("earlier")
       } else {
         failures += 1
         expect code == 3
@@ -863,21 +861,11 @@ test "a run whose disk fails doesn't remove what another run has just saved" wit
   })
 }
 
-fn pay_in_cents(log: [Auction], rulings: Str, options: Str) -> CommandResult {
-  run_round(log, rulings, "--by payment --cents {options}")
-}
-
-fn only_row(row: Str) -> CommandResult {
-  CommandResult {
-    stdout: "advertiser,invalid_views,inflated_prices,credit,paid,due,overpaid\n{row}\n",
-  }
-}
-
 // Runs a scene in which the file "one" holds what a round in cents settles for a credit of 1.007.
 fn after_round_in_cents(scene: fn()) {
   with_settlement(() => {
-    expect pay_in_cents([odd_a1()], bot_is_fraudulent, "--first --save one")
-      == only_row("ann,0.00,1.00,1.00,0.00,1.00,0.00")
+    expect pay([inflated("a1", 4)], bot_is_fraudulent, "--cents --first --save one")
+      == payments("ann,0.00,1.00,1.00,0.00,1.00,0.00")
     scene()
   })
 }
@@ -886,20 +874,20 @@ test "--cents pays whole cents, saves the exact day, and has nothing due again" 
   after_round_in_cents(() => {
     ann = saved("one").advertisers["ann"]
     expect (ann.paid, ann.days[january(4)].inflated_prices) == (1, 1.007)
-    expect pay_in_cents([odd_a1()], bot_is_fraudulent, "--settled one")
-      == only_row("ann,0.00,1.00,1.00,1.00,0.00,0.00")
+    expect pay([inflated("a1", 4)], bot_is_fraudulent, "--cents --settled one")
+      == payments("ann,0.00,1.00,1.00,1.00,0.00,0.00")
   })
 }
 
 test "in cents, the days' fractions add up, and an overpayment stays paid" with scenarios {
   own_bid = `{"invalid_bids":[{"auction":"a1","ad":"boots"}]}`
   after_round_in_cents(() => {
-    expect pay_in_cents([odd_b1()], b1_is_invalid, "--settled one --save two")
-      == only_row("ann,2.00,1.01,3.01,1.00,2.01,0.00")
+    expect pay([odd_b1()], b1_is_invalid, "--cents --settled one --save two")
+      == payments("ann,2.00,1.01,3.01,1.00,2.01,0.00")
     expect saved("two").advertisers["ann"].paid == 3.01
 
-    expect pay_in_cents([odd_a1()], own_bid, "--settled two --save three")
-      == only_row("ann,2.00,0.00,2.00,3.01,0.00,1.01")
+    expect pay([inflated("a1", 4)], own_bid, "--cents --settled two --save three")
+      == payments("ann,2.00,0.00,2.00,3.01,0.00,1.01")
     expect saved("three").advertisers["ann"].paid == 3.01
   })
 }
@@ -907,21 +895,21 @@ test "in cents, the days' fractions add up, and an overpayment stays paid" with 
 test "a credit of less than a cent waits until it makes one" with scenarios {
   c1 = ann_wins("c1", 1, [lost("bot", 1), lost("cy", 0.996)], day: 6)
   after_round_in_cents(() => {
-    expect pay_in_cents([c1], bot_is_fraudulent, "--first --save small")
-      == only_row("ann,0.00,0.00,0.00,0.00,0.00,0.00")
+    expect pay([c1], bot_is_fraudulent, "--cents --first --save small")
+      == payments("ann,0.00,0.00,0.00,0.00,0.00,0.00")
     ann = saved("small").advertisers["ann"]
     expect (ann.paid, ann.days[january(6)].inflated_prices) == (0, 0.004)
 
-    expect pay_in_cents([c1], bot_is_fraudulent, "--settled one")
-      == only_row("ann,0.00,1.01,1.01,1.00,0.01,0.00")
+    expect pay([c1], bot_is_fraudulent, "--cents --settled one")
+      == payments("ann,0.00,1.01,1.01,1.00,0.01,0.00")
   })
 }
 
 test "a credit is rounded after its cap" with scenarios {
   with_tool(() => {
     write_file("budgets", `{"ann":{"daily":3.50}}`)
-    expect pay_in_cents([odd_a1()], bot_is_fraudulent, "--first")
-      == only_row("ann,0.00,0.50,0.50,0.00,0.50,0.00")
+    expect pay([inflated("a1", 4)], bot_is_fraudulent, "--cents --first")
+      == payments("ann,0.00,0.50,0.50,0.00,0.50,0.00")
   })
 }
 
@@ -933,9 +921,9 @@ test "the largest credit can be paid in cents, and a larger one is still refused
   tiny = ann_wins("c1", 1, [lost("bot", 1), lost("cy", 0.999999)], day: 6)
   with_settlement(() => {
     write_file("large", large.to_json())
-    expect pay_in_cents([], no_rulings, "--settled large")
-      == only_row("ann,9223372036854.77,0.00,9223372036854.77,0.00,9223372036854.77,0.00")
-    expect pay_in_cents([tiny], bot_is_fraudulent, "--settled large")
+    expect pay([], no_rulings, "--cents --settled large")
+      == payments("ann,9223372036854.77,0.00,9223372036854.77,0.00,9223372036854.77,0.00")
+    expect pay([tiny], bot_is_fraudulent, "--cents --settled large")
       == refused(`the credit of "ann" adds up to more than 9,223,372,036,854.775807`)
   })
 }
@@ -943,14 +931,14 @@ test "the largest credit can be paid in cents, and a larger one is still refused
 test "a round in cents after an exact one neither lowers paid nor passes the credit"
     with scenarios {
   with_settlement(() => {
-    expect run_round([odd_a1()], bot_is_fraudulent, "--by payment --first --save exact")
-      == only_row("ann,0.000000,1.007000,1.007000,0.000000,1.007000,0.000000")
-    expect pay_in_cents([odd_a1()], no_rulings, "--settled exact --save same")
-      == only_row("ann,0.00,1.00,1.00,1.00,0.00,0.00")
+    expect pay([inflated("a1", 4)], bot_is_fraudulent, "--first --save exact")
+      == payments("ann,0.000000,1.007000,1.007000,0.000000,1.007000,0.000000")
+    expect pay([inflated("a1", 4)], no_rulings, "--cents --settled exact --save same")
+      == payments("ann,0.00,1.00,1.00,1.00,0.00,0.00")
     expect read_file("same") == read_file("exact")
 
-    expect pay_in_cents([odd_b1()], b1_is_invalid, "--settled exact --save two")
-      == only_row("ann,2.00,1.01,3.01,1.00,2.00,0.00")
+    expect pay([odd_b1()], b1_is_invalid, "--cents --settled exact --save two")
+      == payments("ann,2.00,1.01,3.01,1.00,2.00,0.00")
     expect saved("two").advertisers["ann"].paid == 3.007
   })
 }
@@ -965,29 +953,28 @@ test "--cents needs --by payment, takes no value and is given once" with scenari
     ("--cents=true --by payment --first", "--cents doesn't take a value"),
   )
   with_settlement(() => {
-    expect run_round([odd_a1()], bot_is_fraudulent, options)
-      == CommandResult { exit_code: 2, stderr: "reprice: {message} (see --help)\n" }
+    expect run_round([inflated("a1", 4)], bot_is_fraudulent, options) == wrong_options(message)
   })
 }
 
 test "a log that's named --cents isn't taken for the option" with scenarios {
   with_settlement(() => {
-    write_file("--cents", json.encode(odd_a1()))
-    expect pay_in_cents([], bot_is_fraudulent, "--first -- --cents")
-      == only_row("ann,0.00,1.00,1.00,0.00,1.00,0.00")
+    write_file("--cents", json.encode(inflated("a1", 4)))
+    expect pay([], bot_is_fraudulent, "--cents --first -- --cents")
+      == payments("ann,0.00,1.00,1.00,0.00,1.00,0.00")
   })
 }
 
 test "in cents, the warning and the refusals keep their exact amounts" with scenarios {
   log = [ann_wins("a1", 2.000001, [lost("bob", 2)])]
   with_settlement(() => {
-    expect pay_in_cents(log, no_rulings, "--first") == CommandResult {
-      ..only_row("ann,0.00,0.00,0.00,0.00,0.00,0.00"),
+    expect pay(log, no_rulings, "--cents --first") == CommandResult {
+      ..payments("ann,0.00,0.00,0.00,0.00,0.00,0.00"),
       stderr: "reprice: warning: surcharges on 1 of 1 placements, 0.000001 in all, "
         + "first in auction \"a1\"\n",
     }
 
-    expect pay_in_cents(log, no_rulings, "--settled first") == refused(
+    expect pay(log, no_rulings, "--cents --settled earlier") == refused(
       `"ann" was settled for 2027-01-04, with 7.000000 spent, but the log has only 2.000001`
     )
   })
@@ -1001,7 +988,7 @@ fn wrong_options(message: Str) -> CommandResult {
 
 test "a round that forgets --settled doesn't pay everything again" with scenarios {
   with_settlement(() => {
-    expect run_round([odd_a1()], bot_is_fraudulent, "--by payment --save again")
+    expect pay([inflated("a1", 4)], bot_is_fraudulent, "--save again")
       == wrong_options(needs_a_start)
     expect read_file("again") is none
   })
@@ -1012,22 +999,22 @@ test "--first needs --by payment and no settlement, takes no value and is given 
   (options, message): (Text, Text) = each(
     ("--first", "--first needs --by payment"),
     ("--first --by day", "--first needs --by payment"),
-    ("--first --by payment --settled first", needs_a_start),
+    ("--first --by payment --settled earlier", needs_a_start),
     ("--first --by payment --first", "--first was given twice"),
     ("--first=true --by payment", "--first doesn't take a value"),
   )
   with_settlement(() => {
-    expect run_round([odd_a1()], bot_is_fraudulent, options) == wrong_options(message)
+    expect run_round([inflated("a1", 4)], bot_is_fraudulent, options) == wrong_options(message)
   })
 }
 
 test "any mix of options pays only if it says where the round starts" with scenarios {
   by = each("", "--by advertiser", "--by day", "--by placement", "--by payment")
   first = each("", "--first", "--first --first", "--first=true")
-  settled = each("", "--settled first")
+  settled = each("", "--settled earlier")
   extras = each("", "--cents", "--save next", "--cents --save next")
   is_allowed = if by == "--by payment" {
-    (first, settled) == ("--first", "") or (first, settled) == ("", "--settled first")
+    (first, settled) == ("--first", "") or (first, settled) == ("", "--settled earlier")
   } else {
     first == "" and extras == ""
   }
@@ -1042,18 +1029,12 @@ test "any mix of options pays only if it says where the round starts" with scena
 
 const a1_is_invalid = `{"invalid_views":[{"auction":"a1","ad":"boots"}]}`
 
-// An auction whose credit is 1.007 if bot is fraudulent.
-fn like_a1(id: Str, day: Int) -> Auction { Auction { ..odd_a1(), id, day: january(day) } }
-
-// An auction in which bot doesn't bid.
-fn honest(id: Str, day: Int) -> Auction { ann_wins(id, 3, [lost("bob", 3)], day) }
-
 test "an auction that comes back on another day isn't paid again" with scenarios {
   with_settlement(() => {
-    expect pay_first([odd_a1(), honest("c1", 6)], bot_is_fraudulent, "one")
+    expect pay([inflated("a1", 4), honest("c1", 6)], bot_is_fraudulent, "--first --save one")
       == ann_is_paid([0, 1.007, 1.007, 0, 1.007, 0])
     for rows in Rows.all {
-      expect run_round([like_a1("a1", 5)], no_rulings, "--settled one --by {rows.name}")
+      expect run_round([inflated("a1", 5)], no_rulings, "--settled one --by {rows.name}")
         == refused(`auction "a1" was settled for 2027-01-04, but the log has it on 2027-01-05`)
     }
   })
@@ -1061,10 +1042,11 @@ test "an auction that comes back on another day isn't paid again" with scenarios
 
 test "an auction that reuses an id isn't refunded for the other's invalid view" with scenarios {
   with_settlement(() => {
-    expect pay_first([odd_a1()], a1_is_invalid, "one") == ann_is_paid([4, 0, 4, 0, 4, 0])
-    expect pay([honest("a1", 6)], no_rulings, "one", "two")
+    expect pay([inflated("a1", 4)], a1_is_invalid, "--first --save one")
+      == ann_is_paid([4, 0, 4, 0, 4, 0])
+    expect pay([honest("a1", 6)], no_rulings, "--settled one --save two")
       == refused(`auction "a1" was settled for 2027-01-04, but the log has it on 2027-01-06`)
-    expect pay([honest("c1", 4)], no_rulings, "one", "two") == refused(
+    expect pay([honest("c1", 4)], no_rulings, "--settled one --save two") == refused(
       `"ann" was settled for 2027-01-04, with 4.000000 spent, but the log has only 3.000000`
     )
     expect read_file("two") is none
@@ -1073,24 +1055,24 @@ test "an auction that reuses an id isn't refunded for the other's invalid view" 
 
 test "another auction can't take the place of one that was settled" with scenarios {
   with_settlement(() => {
-    _ = pay_first([odd_a1(), honest("c1", 6)], bot_is_fraudulent, "one")
+    _ = pay([inflated("a1", 4), honest("c1", 6)], bot_is_fraudulent, "--first --save one")
     for rows in Rows.all {
-      expect run_round([like_a1("a2", 4)], no_rulings, "--settled one --by {rows.name}")
+      expect run_round([inflated("a2", 4)], no_rulings, "--settled one --by {rows.name}")
         == refused(`auction "a1" was settled for 2027-01-04, but the log has that day without it`)
     }
   })
 }
 
 test "a remembered auction may come again on its day, and any other may move" with scenarios {
-  log = [odd_a1(), honest("c1", 6)]
-  options = "--settled one --by payment"
+  log = [inflated("a1", 4), honest("c1", 6)]
+  options = "--settled one"
   with_settlement(() => {
-    _ = pay_first(log, bot_is_fraudulent, "one")
+    _ = pay(log, bot_is_fraudulent, "--first --save one")
     expect saved("one").auctions == Map.of_pairs([("a1", january(4))])
-    expect run_round(log, no_rulings, options) == ann_is_paid([0, 1.007, 1.007, 1.007, 0, 0])
-    expect run_round([odd_a1(), like_a1("a2", 4)], no_rulings, options)
+    expect pay(log, no_rulings, options) == ann_is_paid([0, 1.007, 1.007, 1.007, 0, 0])
+    expect pay([inflated("a1", 4), inflated("a2", 4)], no_rulings, options)
       == ann_is_paid([0, 0.014, 0.014, 1.007, 0, 0.993])
-    expect run_round([honest("c1", 7)], no_rulings, options)
+    expect pay([honest("c1", 7)], no_rulings, options)
       == ann_is_paid([0, 1.007, 1.007, 1.007, 0, 0])
   })
 }
@@ -1101,10 +1083,10 @@ test "a settlement without auctions opens, and remembers them from then on" with
     + `"budget": 6.000000, "invalid_views": 0.000000, "inflated_prices": 1.007000}}}}}`
   with_settlement(() => {
     write_file("older", older)
-    _ = pay([], no_rulings, "older", "same")
+    _ = pay([], no_rulings, "--settled older --save same")
     expect read_file("same") is some(text) and text.contains(`"auctions": {}`)
 
-    expect pay([odd_a1()], no_rulings, "older", "next")
+    expect pay([inflated("a1", 4)], no_rulings, "--settled older --save next")
       == ann_is_paid([0, 1.007, 1.007, 1.007, 0, 0])
     expect saved("next").auctions == Map.of_pairs([("a1", january(4))])
   })
@@ -1117,7 +1099,7 @@ fn warning_of_kept_days(details: Str) -> Text {
 // Runs a scene in which the file "one" settles January 3 and 4, with no rulings.
 fn before_late_ruling(scene: fn()) {
   with_settlement(() => {
-    expect pay_first([like_a1("z1", 3), odd_a1()], no_rulings, "one")
+    expect pay([inflated("z1", 3), inflated("a1", 4)], no_rulings, "--first --save one")
       == ann_is_paid([0, 0, 0, 0, 0, 0])
     expect read_file("one") is some(text) and text.contains(`"auctions": {}`)
     scene()
@@ -1125,41 +1107,45 @@ fn before_late_ruling(scene: fn()) {
 }
 
 test "a late fraud ruling warns of the kept days that it didn't reprice" with scenarios {
-  log = [like_a1("z1", 3), odd_a1(), like_a1("b1", 5)]
-  options = "--settled one --by payment"
+  log = [inflated("z1", 3), inflated("a1", 4), inflated("b1", 5)]
+  options = "--settled one"
   stderr = warning_of_kept_days("2, from 2027-01-03 to 2027-01-04")
   before_late_ruling(() => {
-    expect run_round(log[2..], bot_is_fraudulent, options)
+    expect pay(log[2..], bot_is_fraudulent, options)
       == CommandResult { ..ann_is_paid([0, 1.007, 1.007, 0, 1.007, 0]), stderr }
-    expect pay_in_cents(log[2..], bot_is_fraudulent, "--settled one")
-      == CommandResult { ..only_row("ann,0.00,1.00,1.00,0.00,1.00,0.00"), stderr }
+    expect pay(log[2..], bot_is_fraudulent, "--cents --settled one")
+      == CommandResult { ..payments("ann,0.00,1.00,1.00,0.00,1.00,0.00"), stderr }
     expect run_round(log[2..], bot_is_fraudulent, "--settled one --by day").stderr == ""
 
-    expect run_round(log[1..], bot_is_fraudulent, options) == CommandResult {
+    expect pay(log[1..], bot_is_fraudulent, options) == CommandResult {
       ..ann_is_paid([0, 2.014, 2.014, 0, 2.014, 0]),
       stderr: warning_of_kept_days("1, from 2027-01-03 to 2027-01-03"),
     }
 
-    expect run_round(log, bot_is_fraudulent, options) == ann_is_paid([0, 3.021, 3.021, 0, 3.021, 0])
+    expect pay(log, bot_is_fraudulent, options) == ann_is_paid([0, 3.021, 3.021, 0, 3.021, 0])
   })
 }
 
 test "the next round pays for those days if it has their logs, with no warning" with scenarios {
   before_late_ruling(() => {
-    _ = pay([like_a1("b1", 5)], bot_is_fraudulent, "one", "two")
-    expect pay([like_a1("z1", 3), odd_a1()], bot_is_fraudulent, "two", "three")
-      == ann_is_paid([0, 3.021, 3.021, 1.007, 2.014, 0])
+    _ = pay([inflated("b1", 5)], bot_is_fraudulent, "--settled one --save two")
+    expect pay(
+      [inflated("z1", 3), inflated("a1", 4)],
+      bot_is_fraudulent,
+      "--settled two --save three",
+    ) == ann_is_paid([0, 3.021, 3.021, 1.007, 2.014, 0])
     expect saved("three").auctions.keys() == ["a1", "b1", "z1"]
   })
 }
 
 test "that warning comes before the report, and refused input gets none" with scenarios {
   before_late_ruling(() => {
-    expect pay([like_a1("b1", 5), honest("c1", 4)], bot_is_fraudulent, "one", "two") == refused(
-      `"ann" was settled for 2027-01-04, with 4.000000 spent, but the log has only 3.000000`
-    )
+    expect pay([inflated("b1", 5), honest("c1", 4)], bot_is_fraudulent, "--settled one --save two")
+      == refused(
+        `"ann" was settled for 2027-01-04, with 4.000000 spent, but the log has only 3.000000`
+      )
 
-    write_file("log", json.encode(like_a1("b1", 5)))
+    write_file("log", json.encode(inflated("b1", 5)))
     process = start_command("log {files} --settled one --by payment")
     process.close_output()
     expect process.wait_for_exit(1m) == 141
@@ -1237,9 +1223,9 @@ test "any round's payments warn of just the settled dates that a new fraud didn'
 
 test "a budget is mended by clearing its day's credit, and giving the day's log again"
     with scenarios {
-  options = "--settled mended --by payment"
+  options = "--settled mended"
   with_settlement(() => {
-    _ = pay_first([odd_a1()], bot_is_fraudulent, "one")
+    _ = pay([inflated("a1", 4)], bot_is_fraudulent, "--first --save one")
     var mended = saved("one")
     mended.advertisers["ann"].paid = 0
     edit day = mended.advertisers["ann"].days[january(4)]
@@ -1247,8 +1233,9 @@ test "a budget is mended by clearing its day's credit, and giving the day's log 
     write_file("mended", mended.to_json())
     write_file("budgets", `{"ann":{"daily":3}}`)
 
-    expect run_round([], no_rulings, options) == ann_is_paid([0, 0, 0, 0, 0, 0])
-    expect run_round([odd_a1()], no_rulings, options) == ann_is_paid([0, 0.007, 0.007, 0, 0.007, 0])
+    expect pay([], no_rulings, options) == ann_is_paid([0, 0, 0, 0, 0, 0])
+    expect pay([inflated("a1", 4)], no_rulings, options)
+      == ann_is_paid([0, 0.007, 0.007, 0, 0.007, 0])
   })
 }
 
@@ -1281,18 +1268,18 @@ test "an unknown field is named safely, at any depth of any input" with scenario
     ("budgets", "daily"),
     ("rulings", "invalid_bids"),
     ("rulings", "auction"),
-    ("first", "advertisers"),
-    ("first", "fraudulent_bidders"),
-    ("first", "paid"),
-    ("first", "spent"),
+    ("earlier", "advertisers"),
+    ("earlier", "fraudulent_bidders"),
+    ("earlier", "paid"),
+    ("earlier", "spent"),
   )
   name = json.quote("extra{each(Trick.all).text}field")
   shown_name = name[1..name.size - 1].replace("\u{202e}", `\xe2\x80\xae`)
   with_tool(() => {
-    write_file("first", first_settlement)
+    write_file("earlier", earlier_settlement)
     contents = read_file(file) else panic("it's one of the inputs")
     write_file(file, contents.replace("\"{neighbor}\"", "{name}:1,\"{neighbor}\""))
-    ran = run_command("log {files} --settled first")
+    ran = run_command("log {files} --settled earlier")
     expect (ran.exit_code, ran.stdout) == (1, "")
     expect ran.stderr.contains(shown_name)
     expect ran.stderr.chars.filter(char => char.is_unsafe_to_print()) == ['\n']
@@ -1302,7 +1289,7 @@ test "an unknown field is named safely, at any depth of any input" with scenario
 // Runs a scene in which the file "one" settles a1, whose credit of 1.007 has been paid.
 fn after_exact_round(scene: fn()) {
   with_settlement(() => {
-    expect pay_first([odd_a1()], bot_is_fraudulent, "one")
+    expect pay([inflated("a1", 4)], bot_is_fraudulent, "--first --save one")
       == ann_is_paid([0, 1.007, 1.007, 0, 1.007, 0])
     scene()
   })
@@ -1310,15 +1297,20 @@ fn after_exact_round(scene: fn()) {
 
 test "an advertiser that's cleared of fraud has no credit until its days' logs come again"
     with scenarios {
-  options = "--settled cleared --by payment"
+  options = "--settled cleared"
   after_exact_round(() => {
-    expect pay([honest("c1", 6)], `{"fraudulent_bidders":["ann"]}`, "one", "two").exit_code == 0
+    expect pay(
+      [honest("c1", 6)],
+      `{"fraudulent_bidders":["ann"]}`,
+      "--settled one --save two",
+    ).exit_code == 0
     var cleared = saved("two")
     expect cleared.rulings.fraudulent_bidders.swap_remove("ann")
     write_file("cleared", cleared.to_json())
 
-    expect run_round([], no_rulings, options) == ann_is_paid([0, 0, 0, 1.007, 0, 1.007])
-    expect run_round([odd_a1()], no_rulings, options) == ann_is_paid([0, 1.007, 1.007, 1.007, 0, 0])
+    expect pay([], no_rulings, options) == ann_is_paid([0, 0, 0, 1.007, 0, 1.007])
+    expect pay([inflated("a1", 4)], no_rulings, options)
+      == ann_is_paid([0, 1.007, 1.007, 1.007, 0, 0])
   })
 }
 
@@ -1326,7 +1318,7 @@ test "an auction that's taken out of the settlement can be paid again on another
     with scenarios {
   after_exact_round(() => {
     write_file("edited", Settlement { ..saved("one"), auctions: Map() }.to_json())
-    expect pay([like_a1("a1", 5)], no_rulings, "edited", "two")
+    expect pay([inflated("a1", 5)], no_rulings, "--settled edited --save two")
       == ann_is_paid([0, 2.014, 2.014, 1.007, 1.007, 0])
     expect saved("two").auctions == Map.of_pairs([("a1", january(5))])
   })
@@ -1345,13 +1337,14 @@ test "a missing budget or an unmatched ruling is reported before a day's conflic
 
 test "a settled day's budget is compared with that day's own, and not the daily one"
     with scenarios {
-  options = "--settled one --by payment"
+  options = "--settled one"
   after_exact_round(() => {
     write_file("budgets", `{"ann":{"daily":9,"by_day":{"2027-01-04":6}}}`)
-    expect run_round([odd_a1()], no_rulings, options) == ann_is_paid([0, 1.007, 1.007, 1.007, 0, 0])
+    expect pay([inflated("a1", 4)], no_rulings, options)
+      == ann_is_paid([0, 1.007, 1.007, 1.007, 0, 0])
 
     write_file("budgets", `{"ann":{"daily":6,"by_day":{"2027-01-04":9}}}`)
-    expect run_round([odd_a1()], no_rulings, options) == refused(
+    expect pay([inflated("a1", 4)], no_rulings, options) == refused(
       `"ann" was settled for 2027-01-04, with a budget of 6.000000, which is now 9.000000`
     )
   })
@@ -1364,7 +1357,7 @@ test "an advertiser that's added by hand needs no days or budget, and is kept" w
     edited.advertisers["di"] = di
     write_file("edited", edited.to_json())
 
-    expect pay([], no_rulings, "edited", "two") == only_row(
+    expect pay([], no_rulings, "--settled edited --save two") == payments(
       "ann,0.000000,1.007000,1.007000,1.007000,0.000000,0.000000\n"
         + "di,0.000000,0.000000,0.000000,2.000000,0.000000,2.000000"
     )
@@ -1375,14 +1368,15 @@ test "an advertiser that's added by hand needs no days or budget, and is kept" w
 test "a spreadsheet can't run a formula that starts inside a name" with scenarios {
   with_fraud(() => {
     write_file("budgets", `{"a,=b":{"daily":6}}`)
-    expect run_command(files, json.encode(odd_a1()).replace("ann", "a,=b")) == CommandResult {
-      stdout: header + `"a,'=b","4.000000","0.000000","1.007000","1.007000","2.993000"` + "\n",
-    }
+    expect run_command(files, json.encode(inflated("a1", 4)).replace("ann", "a,=b"))
+      == CommandResult {
+        stdout: header + `"a,'=b","4.000000","0.000000","1.007000","1.007000","2.993000"` + "\n",
+      }
   })
 }
 
 // The log's one auction, with this field before its others.
-fn line_with(field: Str) -> Text { "\{{field},{json.encode(odd_a1())[1..]}" }
+fn line_with(field: Str) -> Text { "\{{field},{json.encode(inflated("a1", 4))[1..]}" }
 
 test "an unknown field's name is cut after 100 bytes" with scenarios {
   with_fraud(() => {
