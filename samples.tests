@@ -19,6 +19,17 @@ pub fn won(
   Bid { ..lost(advertiser, amount, quality), placement: Placement { slot, minimum_price, price } }
 }
 
+// This is `won`, with a minimum price of 0.50.
+pub fn shown(
+  advertiser: Str,
+  amount: Amount,
+  slot: Slot,
+  price: Amount,
+  quality: Quality = 1,
+) -> Bid {
+  won(advertiser, amount, slot, price, quality, minimum_price: 0.5)
+}
+
 pub fn january(day: Int) -> time.Date { time.Date.of(2027, 1, day) else panic("that's a date") }
 
 pub fn auction_of(id: Str, bids: [Bid], day: Int = 4) -> Auction {

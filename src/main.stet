@@ -12,7 +12,7 @@ import unix { Stderr }
 import ../auction { Auction }
 import ../billing { Budget }
 import ../payments { Unit }
-import ./report
+import ./report { Rows }
 import ../repricing { Correction }
 import ../rounds { Round }
 import ../rulings { Rulings }
@@ -35,8 +35,6 @@ data Options {
     not first or rows == :payment, "--first needs --by payment",
     rows != :payment or first == (settled is none),
     "--by payment needs exactly one of --first and --settled"
-
-type Rows = advertiser | day | placement | payment
 
 Options is cli.Cli { log as "LOG", rows as "--by" }
 
@@ -166,7 +164,7 @@ fn is_repeated(flag: Str) -> Bool {
   args[..end].count(arg => arg.text() == flag) > 1
 }
 
-fn main() -> u8 {
+internal fn main() -> u8 {
   // No report is printed until its warnings have been written.
   claim before io.with_stdout(_) {
     last run returned output

@@ -6,6 +6,8 @@ import ../charges { Charge }
 import ../ledger { Statement }
 import ../payments { Payment, Unit, one_cent }
 
+pub type Rows = advertiser | day | placement | payment
+
 const bill_columns: List<Text> = [
   "billed", "invalid_views", "inflated_prices", "credit", "corrected",
 ]
