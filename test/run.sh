@@ -4,18 +4,23 @@ set -eu
 
 demo=$(dirname "$0")/../demo
 
-# Runs the program on the demo's budgets and rulings, saves what it prints in the files out and err,
-# and checks its exit code.
-expect_exit() {
-  expected_code=$1
-  shift
+# expect_exit_to STDOUT STDERR CODE ARGUMENTS...
+# Runs the program on the demo's budgets and rulings, sends what it prints to those two files, and
+# checks its exit code.
+expect_exit_to() {
+  stdout=$1 stderr=$2 expected_code=$3
+  shift 3
   code=0
-  "$PROGRAM" --budgets "$demo/budgets.json" --rulings "$demo/rulings.json" "$@" > out 2> err || code=$?
+  "$PROGRAM" --budgets "$demo/budgets.json" --rulings "$demo/rulings.json" "$@" \
+    > "$stdout" 2> "$stderr" || code=$?
   if [ "$code" != "$expected_code" ]; then
-    echo "$*: expected exit code $expected_code, but got $code: $(cat err)"
+    echo "$*: expected exit code $expected_code, but got $code"
+    if [ -f "$stderr" ]; then cat "$stderr"; fi
     exit 1
   fi
 }
+
+expect_exit() { expect_exit_to out err "$@"; }
 
 expect_exit 0 "$demo/log.jsonl"
 diff - out <<END
@@ -49,38 +54,23 @@ expect_exit 3 "$demo/log.jsonl" --by payment --first --save rounds/missing/next
 
 # A full disk mustn't pass for a complete report.
 if [ -w /dev/full ]; then
-  code=0
-  "$PROGRAM" --budgets "$demo/budgets.json" --rulings "$demo/rulings.json" "$demo/log.jsonl" \
-    > /dev/full 2> err || code=$?
-  test "$code" = 3
+  expect_exit_to /dev/full err 3 "$demo/log.jsonl"
   grep -qF 'the output is incomplete' err
 
   # If the warning is lost, there's no report to pay from.
-  code=0
-  "$PROGRAM" --budgets "$demo/budgets.json" --rulings "$demo/rulings.json" surcharged \
-    > out 2> /dev/full || code=$?
-  test "$code" = 3
+  expect_exit_to out /dev/full 3 surcharged
   test ! -s out
 
   # Nothing counts as paid unless its report and warning were written.
-  code=0
-  "$PROGRAM" --budgets "$demo/budgets.json" --rulings "$demo/rulings.json" "$demo/log.jsonl" \
-    --by payment --first --save rounds/next > /dev/full 2> err || code=$?
-  test "$code" = 3
+  expect_exit_to /dev/full err 3 "$demo/log.jsonl" --by payment --first --save rounds/next
 
-  code=0
-  "$PROGRAM" --budgets "$demo/budgets.json" --rulings "$demo/rulings.json" surcharged \
-    --by payment --first --save rounds/next > out 2> /dev/full || code=$?
-  test "$code" = 3
+  expect_exit_to out /dev/full 3 surcharged --by payment --first --save rounds/next
   test ! -s out
 
   # The same goes for the warning of a kept day. This round has a new fraud, and no surcharge.
   echo '{"rulings": {}, "advertisers": {"cy": {"paid": 0, "days": {"2027-01-01":
     {"spent": 1, "budget": 1, "invalid_views": 0, "inflated_prices": 0}}}}}' > kept
-  code=0
-  "$PROGRAM" --budgets "$demo/budgets.json" --rulings "$demo/rulings.json" "$demo/log.jsonl" \
-    --by payment --settled kept --save rounds/next > out 2> /dev/full || code=$?
-  test "$code" = 3
+  expect_exit_to out /dev/full 3 "$demo/log.jsonl" --by payment --settled kept --save rounds/next
   test ! -s out
 fi
 
