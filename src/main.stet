@@ -8,7 +8,6 @@ import io
 import json { Json }
 import system
 import time
-import unix { Stderr }
 import ../auction { Auction }
 import ../billing { Budget }
 import ../payments { Unit }
@@ -17,7 +16,7 @@ import ../repricing { Correction }
 import ../rounds { Round }
 import ../rulings { Rulings }
 import ../settlement { Settlement }
-import ./surcharges { Surcharges, has_surcharge }
+import ./warnings { Surcharges, has_surcharge }
 
 // Reprices past auctions, and prints each advertiser's credit as CSV.
 data Options {
@@ -66,13 +65,6 @@ fn read_auction(line: [u8], line_number: Int) -> Auction {
   }
 }
 
-// Returns none if there are no days. They have to be in order.
-fn kept_days_warning(days: [time.Date]) -> Text? {
-  earliest = try days.first()
-  latest = try days.last()
-  "kept days not repriced for a new fraudulent bidder: {days.size}, from {earliest} to {latest}"
-}
-
 fn run(options: Options) -> Output {
   // There's a warning of surcharges exactly if some placement has one.
   claim if succeeds {
@@ -111,14 +103,14 @@ fn run(options: Options) -> Output {
     }
   })
 
-  surcharge_warning = surcharges.warning()
+  surcharge_warning = warnings.about_surcharges(surcharges)
   if options.rows == :payment {
     unit: Unit = if options.cents { :cent } else { :millionth }
     payout = round.payout(unit) catch e { fail Refused { message: "{e}" } }
     return Output {
       report: report.by_payment(payout.payments),
       surcharge_warning,
-      kept_days_warning: kept_days_warning(round.unrepriced_days()),
+      kept_days_warning: warnings.about_kept_days(round.unrepriced_days()),
       next: payout.next,
     }
   }
@@ -145,14 +137,6 @@ fn save_settlement(path: Path, settlement: Settlement) {
   }
 }
 
-// Returns false if there's a warning and it couldn't be written. The log would ignore that.
-fn warn(warning: Text?) -> Bool {
-  claim if result { warning is none or Stderr.write returned :done }
-
-  text = warning else return true
-  Stderr.write("reprice: warning: {system.unquoted_line(text)}\n") is :done
-}
-
 fn cannot_save(problem: io.Error) -> u8 {
   io.report(3, "reprice: the settlement wasn't saved: {problem}")
 }
@@ -168,8 +152,8 @@ internal fn main() -> u8 {
   // No report is printed until its warnings have been written.
   claim before io.with_stdout(_) {
     last run returned output
-      and warn(output.surcharge_warning) returned true
-      and warn(output.kept_days_warning) returned true
+      and warnings.write(output.surcharge_warning) returned true
+      and warnings.write(output.kept_days_warning) returned true
   }
 
   claim never uses Stdout except [io.with_stdout, cli.read, cli.report]
@@ -203,7 +187,9 @@ internal fn main() -> u8 {
 
   // Nobody may get the report without its warnings. So they go first, since a reader that stops
   // early ends the program.
-  if not warn(output.surcharge_warning) or not warn(output.kept_days_warning) { return 3 }
+  if not warnings.write(output.surcharge_warning) or not warnings.write(output.kept_days_warning) {
+    return 3
+  }
 
   io.with_stdout(add => add(output.report)) catch e {
     return io.report(3, "reprice: the output is incomplete: {e}")
