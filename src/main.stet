@@ -5,12 +5,11 @@
 import cli
 import file_changes
 import io
-import json { Json }
+import json
 import system
 import time
-import ../auction { Auction }
 import ../billing { Budget }
-import ../payments { Unit }
+import ./input { Refused, read_auction, read_json }
 import ./report { Rows }
 import ../repricing { Correction }
 import ../rounds { Round }
@@ -37,33 +36,20 @@ data Options {
 
 Options is cli.Cli { log as "LOG", rows as "--by" }
 
-// The input could be read, but something in it is wrong.
-data Refused { message: Text }
-
-// Only a report of payments has a warning about kept days, or a next settlement.
+// What's left to do once the input is accepted. Only a report of payments has a warning about kept
+// days, or anything to save.
 data Output {
   report: Text,
-  surcharge_warning: Text?,
+  surcharge_warning: Text? = none,
   kept_days_warning: Text? = none,
-  next: Settlement? = none,
+  save: Save? = none,
 }
 
-fn read_json<T: Json + Owned>(label: Str, file: cli.File) -> T {
-  contents = io.read(file.path())
-  json.decode_strict<T>(contents) catch e {
-    // The error's own text hides a map's keys, and the user needs to know which advertiser it is.
-    place = if e.path.is_empty() { "" } else { " at {e.path}" }
-    fail Refused { message: "{label}{place}: {e.reason}" }
-  }
-}
+data Save { path: Path, settlement: Settlement }
 
-fn read_auction(line: [u8], line_number: Int) -> Auction {
-  json.decode_strict<Auction>(line) catch e {
-    // The error's own text hides the name of a field that an auction doesn't have.
-    place = if e.path.is_empty() { "" } else { "\"{e.path}\": " }
-    fail Refused { message: "log line {line_number}: {place}{e.reason}" }
-  }
-}
+// A round whose log is all in, and what the round doesn't keep of it. `placements` only gets rows
+// for --by placement.
+data CorrectedLog { round: Round, surcharges: Surcharges, placements: report.ByPlacement }
 
 fn run(options: Options) -> Output {
   // There's a warning of surcharges exactly if some placement has one.
@@ -79,6 +65,16 @@ fn run(options: Options) -> Output {
         == any day: time.Date { paid.leaves_unrepriced(day) }
   }
 
+  // --save is never ignored.
+  claim if succeeds { (result.save is none) == (options.save is none) }
+
+  log = correct_log(options)
+  surcharge_warning = warnings.about_surcharges(log.surcharges)
+  output = output_for(log, options) catch e { fail Refused { message: "{e}" } }
+  Output { ..output, surcharge_warning }
+}
+
+fn start_round(options: Options) -> Round {
   budgets = read_json<Map<Text, Budget>>("budgets", options.budgets)
   rulings = read_json<Rulings>("rulings", options.rulings)
   settled = match options.settled {
@@ -86,8 +82,17 @@ fn run(options: Options) -> Output {
     none => Settlement.empty()
   }
 
-  var round = Round.new(settled, budgets, rulings), line_number = 0
-  var placements = report.ByPlacement(), surcharges = Surcharges()
+  Round.new(settled, budgets, rulings)
+}
+
+fn correct_log(options: Options) -> CorrectedLog {
+  claim if succeeds {
+    (result.surcharges.first_auction is not none)
+      == has_surcharge(result.round.correction.ledger.charges)
+  }
+
+  var round = start_round(options), line_number = 0
+  var surcharges = Surcharges(), placements = report.ByPlacement()
   io.reader_or_stdin(options.log?.path()).each_line(line => {
     invariant (surcharges.first_auction is not none)
       == has_surcharge(round.correction.ledger.charges)
@@ -103,27 +108,37 @@ fn run(options: Options) -> Output {
     }
   })
 
-  surcharge_warning = warnings.about_surcharges(surcharges)
-  if options.rows == :payment {
-    unit: Unit = if options.cents { :cent } else { :millionth }
-    payout = round.payout(unit) catch e { fail Refused { message: "{e}" } }
-    return Output {
-      report: report.by_payment(payout.payments),
-      surcharge_warning,
-      kept_days_warning: warnings.about_kept_days(round.unrepriced_days()),
-      next: payout.next,
+  CorrectedLog { round, surcharges, placements }
+}
+
+// Fails if the round refuses its input, whichever report is asked for.
+fn output_for(take log: CorrectedLog, options: Options) -> Output {
+  match options.rows {
+    :advertiser => Output { report: report.by_advertiser(log.round.statements()) }
+    :day => Output { report: report.by_day(log.round.statements()) }
+    :placement => {
+      _ = log.round.statements()  // This is only for its refusals.
+      Output { report: log.placements.take_text() }
     }
+    :payment => payment_output(log.round, options)
   }
+}
 
-  statements = round.statements() catch e { fail Refused { message: "{e}" } }
-  text = match options.rows {
-    :advertiser => report.by_advertiser(statements)
-    :day => report.by_day(statements)
-    :placement => placements.take_text()
-    :payment => never
+fn payment_output(round: Round, options: Options) -> Output {
+  payout = round.payout(if options.cents { :cent } else { :millionth })
+  kept_days = round.unrepriced_days()
+
+  // This names the day that `run` claims there is, if there's a warning.
+  prove kept_days.is_empty() or round.leaves_unrepriced(kept_days[0])
+
+  Output {
+    report: report.by_payment(payout.payments),
+    kept_days_warning: warnings.about_kept_days(kept_days),
+    save: match options.save {
+      some(file) => Save { path: file.path(), settlement: payout.next }
+      none => none
+    },
   }
-
-  Output { report: text, surcharge_warning }
 }
 
 // Leaves no new file if it fails.
@@ -160,7 +175,7 @@ internal fn main() -> u8 {
 
   // Nothing is saved until the whole report has been printed, and then only what that round made.
   claim before save_settlement(_, next) {
-    io.with_stdout returned _ and last run returned output and output.next == next
+    io.with_stdout returned _ and last run returned output and output.save?.settlement == next
   }
 
   claim never uses files except [files.read, save_settlement]
@@ -195,9 +210,8 @@ internal fn main() -> u8 {
     return io.report(3, "reprice: the output is incomplete: {e}")
   }
 
-  if options.save is some(file) {
-    next = output.next else panic("--save comes with --by payment")
-    save_settlement(file.path(), next) catch e { return cannot_save(e) }
+  if output.save is some(save) {
+    save_settlement(save.path, save.settlement) catch e { return cannot_save(e) }
   }
 
   0
