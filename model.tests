@@ -8,7 +8,7 @@ import ./charges { Charge }
 import ./ledger { Statement }
 import ./payments { Unit }
 import ./repricing { Correction, UnmatchedRuling }
-import ./rounds as settling
+import ./rounds { AuctionConflict, DayConflict, Payout, Round }
 import ./rulings { AdInAuction, Rulings }
 import ./samples { auction_of, january }
 import ./settlement { SettledDay, Settlement }
@@ -33,10 +33,10 @@ data Entry {
   ruled: Ruled,
 }
 
-data Round { day: Few, entries: List<Entry> }
+data ModelAuction { day: Few, entries: List<Entry> }
 
 pub data World {
-  rounds: List<Round>,
+  auctions: List<ModelAuction>,
   fraudster: Name?,
   budgets: [Small; 4],
   second_day_budget: Small,
@@ -53,7 +53,7 @@ fn World.budget(self, name: Name, day: Int) -> Int {
 }
 
 // Best first. Of two that tie, one that ran comes first, and then one on an earlier page.
-fn Round.ranked(self) -> List<Entry> {
+fn ModelAuction.ranked(self) -> List<Entry> {
   @entries.sorted_by(entry => (-entry.amount * entry.quality, not entry.ran(), entry.page))
 }
 
@@ -107,8 +107,8 @@ fn World.model_cost(
 // Charges each view in turn until the budget runs out.
 fn World.model_bill(self, name: Name, day: Int, drops_views: Bool, drops_bids: Bool) -> Int {
   var left = @budget(name, day)
-  for round in @rounds.filter(round => round.day == day) {
-    ranked = round.ranked()
+  for auction in @auctions.filter(auction => auction.day == day) {
+    ranked = auction.ranked()
     for at, entry in ranked {
       if entry.name != name or not entry.ran() { continue }
       left -= min(left, @model_cost(entry, ranked[at + 1..], drops_views, drops_bids))
@@ -121,8 +121,8 @@ fn World.model_bill(self, name: Name, day: Int, drops_views: Bool, drops_bids: B
 // Writes the world as a log, with each auction's bids worst first, and the rulings on it.
 pub fn World.inputs(self) -> (List<Auction>, Rulings) {
   var log = List<Auction>(), rulings = Rulings {}
-  for number, round in @rounds {
-    ranked = round.ranked()
+  for number, auction in @auctions {
+    ranked = auction.ranked()
     var bids = List<Bid>()
     for at, entry in reverse ranked {
       ad = AdInAuction { auction: "a{number}", ad: "ad{at}" }
@@ -145,7 +145,7 @@ pub fn World.inputs(self) -> (List<Auction>, Rulings) {
       })
     }
 
-    log.push(auction_of("a{number}", bids, round.day))
+    log.push(auction_of("a{number}", bids, auction.day))
   }
 
   (log, rulings)
@@ -154,8 +154,8 @@ pub fn World.inputs(self) -> (List<Auction>, Rulings) {
 // Each placement's auction and surcharge, in the order of the log that `inputs` writes.
 pub fn World.surcharges(self) -> List<(Text, Int)> {
   var surcharges = List<(Text, Int)>()
-  for number, round in @rounds {
-    ranked = round.ranked()
+  for number, auction in @auctions {
+    ranked = auction.ranked()
     for at, entry in reverse ranked {
       if entry.ran() {
         surcharges.push(("a{number}", model_surcharge(entry, ranked[at + 1..])))
@@ -188,8 +188,8 @@ fn World.correct(self, log: [Auction], rulings: Rulings) -> Map<Text, Statement>
 fn expect_model_prices(world: World) {
   (log, rulings) = world.inputs()
   var correction = Correction.new(Map(), rulings)
-  for number, round in world.rounds {
-    ranked = round.ranked()
+  for number, auction in world.auctions {
+    ranked = auction.ranked()
     var expected = List<(Text, Int, Int)>()
     for at, entry in reverse ranked {
       cost = world.model_cost(entry, ranked[at + 1..], drops_views: true, drops_bids: true)
@@ -209,8 +209,9 @@ fn expect_model_bills(world: World) {
   statements = world.correct(log, rulings)
   for name in Name.all {
     for day in 1..=3 {
-      has_placement = world.rounds.any(
-        round => round.day == day and round.entries.any(entry => entry.name == name and entry.ran())
+      has_placement = world.auctions.any(
+        auction => auction.day == day
+          and auction.entries.any(entry => entry.name == name and entry.ran())
       )
       found = statements.get(name.name)?.days.get(january(day))
       expect (found is not none) == has_placement
@@ -233,7 +234,7 @@ test "every day's bill matches the model's" (world: World) { expect_model_bills(
 // Generated worlds lean toward empty lists and the ends of ranges, so an unusual price seldom meets
 // both a ruling and a cap in them. This draws each value evenly.
 pub fn busy_world(seed: Int) -> World {
-  var rng = random.new(seed), rounds = List<Round>()
+  var rng = random.new(seed), auctions = List<ModelAuction>()
   for _ in 0..4 {
     var entries = List<Entry>()
     for _ in 0..5 {
@@ -251,11 +252,11 @@ pub fn busy_world(seed: Int) -> World {
       })
     }
 
-    rounds.push(Round { day: 1 + rng.below(3), entries })
+    auctions.push(ModelAuction { day: 1 + rng.below(3), entries })
   }
 
   World {
-    rounds,
+    auctions,
     fraudster: Name.all.get(rng.below(6)),
     budgets: [rng.below(13), rng.below(13), rng.below(13), rng.below(13)],
     second_day_budget: rng.below(13),
@@ -268,19 +269,19 @@ type Oddity = discounted | rounded_down | surcharged | out_of_order | no_minimum
 // still earned a credit.
 fn World.oddities(self) -> Set<Oddity> {
   var found = Set<Oddity>()
-  for round in @rounds {
-    ranked = round.ranked()
+  for auction in @auctions {
+    ranked = auction.ranked()
     for at, entry in ranked {
       below = ranked[at + 1..]
       logged = logged_price(entry, below)
-      billed = @model_bill(entry.name, round.day, drops_views: false, drops_bids: false)
-      corrected = @model_bill(entry.name, round.day, drops_views: true, drops_bids: true)
+      billed = @model_bill(entry.name, auction.day, drops_views: false, drops_bids: false)
+      corrected = @model_bill(entry.name, auction.day, drops_views: true, drops_bids: true)
       if not entry.ran()
           or @model_cost(entry, below, drops_views: false, drops_bids: true) == logged {
         continue
       }
 
-      if billed < @budget(entry.name, round.day) or corrected == billed { continue }
+      if billed < @budget(entry.name, auction.day) or corrected == billed { continue }
 
       by_rule = model_price(entry, below)
       if logged < by_rule {
@@ -370,8 +371,7 @@ data Step {
 
 fn Step.has_day(self, day: Int) -> Bool { [0, 1, 2, 3].any(at => @logged[at] and @days[at] == day) }
 
-// A day's spending, budget, invalid views and inflated prices.
-type ModelDay = (Int, Int, Int, Int)
+data ModelDay { spent: Int, budget: Int, invalid_views: Int, inflated_prices: Int }
 
 data ModelSettlement {
   ruled: [Bool; 4] = [false; 4],
@@ -384,11 +384,11 @@ data ModelSettlement {
 // The world as a step sees it. An auction that isn't in its log has no bids.
 fn World.seen_by(self, step: Step, ruled: [Bool; 4], fraudster: Name?) -> World {
   var seen = World { ..self, fraudster, second_day_budget: step.second_day_budget }
-  for number, edit round in seen.rounds {
-    round.day = step.days[number]
-    if not step.logged[number] { round.entries.clear() }
+  for number, edit auction in seen.auctions {
+    auction.day = step.days[number]
+    if not step.logged[number] { auction.entries.clear() }
     if not ruled[number] {
-      for edit entry in round.entries { entry.ruled = :nothing }
+      for edit entry in auction.entries { entry.ruled = :nothing }
     }
   }
 
@@ -398,8 +398,8 @@ fn World.seen_by(self, step: Step, ruled: [Bool; 4], fraudster: Name?) -> World 
 // Returns none if the advertiser had no placement on that day.
 fn World.model_day(self, name: Name, day: Int) -> ModelDay? {
   var prices = List<Int>()
-  for round in @rounds.filter(round => round.day == day) {
-    ranked = round.ranked()
+  for auction in @auctions.filter(auction => auction.day == day) {
+    ranked = auction.ranked()
     for at, entry in ranked {
       if entry.name == name and entry.ran() { prices.push(logged_price(entry, ranked[at + 1..])) }
     }
@@ -409,18 +409,23 @@ fn World.model_day(self, name: Name, day: Int) -> ModelDay? {
   billed = @model_bill(name, day, drops_views: false, drops_bids: false)
   without_views = @model_bill(name, day, drops_views: true, drops_bids: false)
   corrected = @model_bill(name, day, drops_views: true, drops_bids: true)
-  (prices.sum(), @budget(name, day), billed - without_views, without_views - corrected)
+  ModelDay {
+    spent: prices.sum(),
+    budget: @budget(name, day),
+    invalid_views: billed - without_views,
+    inflated_prices: without_views - corrected,
+  }
 }
 
-type ModelRefusal = disagrees(Name, Int) | misplaced(auction: Int, day: Int)
+type ModelRefusal = day_conflict(Name, Int) | auction_conflict(auction: Int, day: Int)
 
 // Returns each advertiser's invalid views, inflated prices, paid, due and overpaid.
 fn ModelSettlement.run(edit self, world: World, step: Step) -> Map<Text, List<Int>> {
   var next = copy self
-  for number, round in world.rounds {
+  for number, auction in world.auctions {
     if not step.logged[number] { continue }
     if step.ruled[number] { next.ruled[number] = true }
-    if step.names_fraudster and round.entries.any(entry => world.fraudster == entry.name) {
+    if step.names_fraudster and auction.entries.any(entry => world.fraudster == entry.name) {
       next.fraudster = world.fraudster
     }
   }
@@ -432,15 +437,18 @@ fn ModelSettlement.run(edit self, world: World, step: Step) -> Map<Text, List<In
     for day in 1..=3 {
       fresh = seen.model_day(name, day)
       if step.has_day(day) and @days.get((name, day)) is some(settled) {
-        agrees = fresh is some(now) and now.0 >= settled.0 and now.1 == settled.1
-        if not agrees { fail ModelRefusal.disagrees(name, day) }
+        agrees = fresh is some(now) and now.spent >= settled.spent and now.budget == settled.budget
+        if not agrees { fail ModelRefusal.day_conflict(name, day) }
       }
 
       var latest = fresh else @days.get((name, day)) else continue
-      if next.fraudster == name { latest = (latest.0, latest.1, 0, 0) }
+      if next.fraudster == name {
+        latest = ModelDay { ..latest, invalid_views: 0, inflated_prices: 0 }
+      }
+
       next.days[(name, day)] = latest
-      views += latest.2
-      prices += latest.3
+      views += latest.invalid_views
+      prices += latest.inflated_prices
       has_row = true
     }
 
@@ -456,16 +464,16 @@ fn ModelSettlement.run(edit self, world: World, step: Step) -> Map<Text, List<In
     ]
   }
 
-  for number, round in seen.rounds {
+  for number, auction in seen.auctions {
     if @remembered[number] is some(day) {
-      is_misplaced = if step.logged[number] { round.day != day } else { step.has_day(day) }
-      if is_misplaced { fail ModelRefusal.misplaced(number, day) }
+      is_conflict = if step.logged[number] { auction.day != day } else { step.has_day(day) }
+      if is_conflict { fail ModelRefusal.auction_conflict(number, day) }
     }
 
-    if round.entries.any(
+    if auction.entries.any(
       entry => seen.is_invalid_bid(entry) or (entry.ruled is :view and entry.ran())
     ) {
-      next.remembered[number] = round.day
+      next.remembered[number] = auction.day
     }
   }
 
@@ -474,10 +482,10 @@ fn ModelSettlement.run(edit self, world: World, step: Step) -> Map<Text, List<In
 }
 
 // Returns the step's round once its log is in, and the charges that it made.
-fn World.round_for(self, settled: Settlement, step: Step) -> (settling.Round, List<Charge>) {
+fn World.round_for(self, settled: Settlement, step: Step) -> (Round, List<Charge>) {
   seen = @seen_by(step, step.ruled, if step.names_fraudster { @fraudster } else { none })
   (log, rulings) = seen.inputs()
-  var round = settling.Round.new(settled, seen.budgets_by_name(), rulings)
+  var round = Round.new(settled, seen.budgets_by_name(), rulings)
   var charges = List<Charge>()
   for number, auction in log {
     if step.logged[number] { charges.append(round.add(auction)) }
@@ -486,7 +494,7 @@ fn World.round_for(self, settled: Settlement, step: Step) -> (settling.Round, Li
   (round, charges)
 }
 
-fn World.run_step(self, settled: Settlement, step: Step) -> settling.Payout {
+fn World.run_step(self, settled: Settlement, step: Step) -> Payout {
   @round_for(settled, step).0.payout()
 }
 
@@ -502,7 +510,7 @@ fn World.random_step(self, edit rng: random.Rng) -> Step {
     ruled: some_auctions(edit rng, 1),
     names_fraudster: rng.below(4) == 0,
     second_day_budget: if rng.below(8) == 0 { rng.below(13) } else { @second_day_budget },
-    days: @rounds.map(round => if rng.below(12) == 0 { 1 + rng.below(3) } else { round.day }),
+    days: @auctions.map(auction => if rng.below(12) == 0 { 1 + rng.below(3) } else { auction.day }),
   }
 }
 
@@ -517,18 +525,17 @@ fn expect_model_days(settlement: Settlement, model: ModelSettlement) {
     account = settlement.advertisers[name.name]
     found = account.days[january(day)]
     expect account.paid.units == model.paid[name]
-    expect expected
-      == (
-        found.spent.units,
-        found.budget.units,
-        found.invalid_views.units,
-        found.inflated_prices.units,
-      )
+    expect expected == ModelDay {
+      spent: found.spent.units,
+      budget: found.budget.units,
+      invalid_views: found.invalid_views.units,
+      inflated_prices: found.inflated_prices.units,
+    }
   }
 }
 
 test "rounds on overlapping logs match the model, and have nothing due if they're run again" {
-  var refused = 0, misplaced = 0, topped_up = 0, overpaid = 0
+  var day_conflicts = 0, auction_conflicts = 0, topped_up = 0, overpaid = 0
   for seed in 0..4_000 {
     world = busy_world(seed)
     var rng = random.new(seed + 4_000), settled = Settlement.empty(), model = ModelSettlement {}
@@ -536,14 +543,14 @@ test "rounds on overlapping logs match the model, and have nothing due if they'r
       step = world.random_step(edit rng)
       rows = model.run(world, step) catch refusal {
         match refusal {
-          :disagrees(name, date) => {
-            refused += 1
-            expect world.run_step(settled, step) fails settling.DayConflict { advertiser, day, .. }
+          :day_conflict(name, date) => {
+            day_conflicts += 1
+            expect world.run_step(settled, step) fails DayConflict { advertiser, day, .. }
               and (advertiser, day) == (name.name, january(date))
           }
-          :misplaced(number, date) => {
-            misplaced += 1
-            expect world.run_step(settled, step) fails settling.AuctionConflict { auction, day, .. }
+          :auction_conflict(number, date) => {
+            auction_conflicts += 1
+            expect world.run_step(settled, step) fails AuctionConflict { auction, day, .. }
               and (auction, day) == ("a{number}", january(date))
           }
         }
@@ -569,7 +576,7 @@ test "rounds on overlapping logs match the model, and have nothing due if they'r
     }
   }
 
-  expect refused >= 100 and misplaced >= 100 and topped_up >= 100 and overpaid >= 100
+  expect day_conflicts >= 100 and auction_conflicts >= 100 and topped_up >= 100 and overpaid >= 100
 }
 
 test "however auctions move between logs, none earns a credit on two days" {
@@ -643,8 +650,8 @@ test "a budget that's mended the safe way never pays too much, and ends with the
   expect changed >= 100
 }
 
-fn World.round_on(self, settled: Settlement, log: [Auction], rulings: Rulings) -> settling.Round {
-  var round = settling.Round.new(settled, @budgets_by_name(), rulings)
+fn World.round_on(self, settled: Settlement, log: [Auction], rulings: Rulings) -> Round {
+  var round = Round.new(settled, @budgets_by_name(), rulings)
   for auction in log { _ = round.add(auction) }
   round
 }
@@ -688,7 +695,7 @@ fn expect_rounds_match_one_run(world: World, rounds_by_ruling: [Few]) {
 }
 
 // The step's round on the daily budgets, with each of the world's amounts in quarters of a cent.
-fn World.larger_round(self, settled: Settlement, step: Step) -> settling.Round {
+fn World.larger_round(self, settled: Settlement, step: Step) -> Round {
   scale = 2_500
   seen = @seen_by(step, step.ruled, if step.names_fraudster { @fraudster } else { none })
   (log, rulings) = seen.inputs()
@@ -697,7 +704,7 @@ fn World.larger_round(self, settled: Settlement, step: Step) -> settling.Round {
     budgets[name.name] = Budget { daily: Money.units(@budgets[Int(name)] * scale) }
   }
 
-  var round = settling.Round.new(settled, budgets, rulings)
+  var round = Round.new(settled, budgets, rulings)
   for number, auction in log {
     if not step.logged[number] { continue }
     bids = auction.bids.map(bid => Bid {
