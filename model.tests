@@ -4,7 +4,6 @@ import random
 import time
 import ./auction { Auction, Bid, Money, Placement, Weight }
 import ./billing { Budget }
-import ./charges { Charge }
 import ./ledger { Statement }
 import ./payments { Unit }
 import ./repricing { Correction, UnmatchedRuling }
@@ -481,21 +480,24 @@ fn ModelSettlement.run(edit self, world: World, step: Step) -> Map<Text, List<In
   rows
 }
 
-// Returns the step's round once its log is in, and the charges that it made.
-fn World.round_for(self, settled: Settlement, step: Step) -> (Round, List<Charge>) {
-  seen = @seen_by(step, step.ruled, if step.names_fraudster { @fraudster } else { none })
-  (log, rulings) = seen.inputs()
-  var round = Round.new(settled, seen.budgets_by_name(), rulings)
-  var charges = List<Charge>()
-  for number, auction in log {
-    if step.logged[number] { charges.append(round.add(auction)) }
-  }
+// What the library is given for one round, apart from the settlement.
+data RoundInput { log: List<Auction>, rulings: Rulings, budgets: Map<Text, Budget> }
 
-  (round, charges)
+// Returns the round once its log is in.
+fn RoundInput.round_on(self, settled: Settlement) -> Round {
+  var round = Round.new(settled, @budgets, @rulings)
+  for auction in @log { _ = round.add(auction) }
+  round
 }
 
-fn World.run_step(self, settled: Settlement, step: Step) -> Payout {
-  @round_for(settled, step).0.payout()
+fn World.input_of(self, log: [Auction], rulings: Rulings = Rulings {}) -> RoundInput {
+  RoundInput { log, rulings, budgets: @budgets_by_name() }
+}
+
+fn Step.input(self, world: World) -> RoundInput {
+  seen = world.seen_by(self, @ruled, if @names_fraudster { world.fraudster } else { none })
+  (all, rulings) = seen.inputs()
+  seen.input_of([0, 1, 2, 3].filter(at => @logged[at]).map(at => all[at]), rulings)
 }
 
 fn some_auctions(edit rng: random.Rng, chances_in_three: Int) -> [Bool; 4] {
@@ -504,13 +506,17 @@ fn some_auctions(edit rng: random.Rng, chances_in_three: Int) -> [Bool; 4] {
   chosen
 }
 
-fn World.random_step(self, edit rng: random.Rng) -> Step {
+fn Step.random(world: World, edit rng: random.Rng) -> Step {
   Step {
     logged: some_auctions(edit rng, 2),
     ruled: some_auctions(edit rng, 1),
     names_fraudster: rng.below(4) == 0,
-    second_day_budget: if rng.below(8) == 0 { rng.below(13) } else { @second_day_budget },
-    days: @auctions.map(auction => if rng.below(12) == 0 { 1 + rng.below(3) } else { auction.day }),
+    second_day_budget: if rng.below(8) == 0 { rng.below(13) } else { world.second_day_budget },
+    days: world.auctions.map(auction => if rng.below(12) == 0 {
+      1 + rng.below(3)
+    } else {
+      auction.day
+    }),
   }
 }
 
@@ -540,17 +546,18 @@ test "rounds on overlapping logs match the model, and have nothing due if they'r
     world = busy_world(seed)
     var rng = random.new(seed + 4_000), settled = Settlement.empty(), model = ModelSettlement {}
     for _ in 0..6 {
-      step = world.random_step(edit rng)
+      step = Step.random(world, edit rng)
+      input = step.input(world)
       rows = model.run(world, step) catch refusal {
         match refusal {
           :day_conflict(name, date) => {
             day_conflicts += 1
-            expect world.run_step(settled, step) fails DayConflict { advertiser, day, .. }
+            expect input.round_on(settled).payout() fails DayConflict { advertiser, day, .. }
               and (advertiser, day) == (name.name, january(date))
           }
           :auction_conflict(number, date) => {
             auction_conflicts += 1
-            expect world.run_step(settled, step) fails AuctionConflict { auction, day, .. }
+            expect input.round_on(settled).payout() fails AuctionConflict { auction, day, .. }
               and (auction, day) == ("a{number}", january(date))
           }
         }
@@ -558,7 +565,7 @@ test "rounds on overlapping logs match the model, and have nothing due if they'r
         continue
       }
 
-      payout = world.run_step(settled, step)
+      payout = input.round_on(settled).payout()
       expect payout.payments.size == rows.size
       for name, payment in payout.payments {
         parts = [payment.invalid_views, payment.inflated_prices, payment.paid]
@@ -571,7 +578,7 @@ test "rounds on overlapping logs match the model, and have nothing due if they'r
       settled = payout.next
       expect_model_days(settled, model)
 
-      again = world.run_step(settled, step)
+      again = input.round_on(settled).payout()
       expect again.next == settled and again.payments.all((_, payment) => payment.due() == 0)
     }
   }
@@ -586,7 +593,9 @@ test "however auctions move between logs, none earns a credit on two days" {
     var rng = random.new(seed + 8_000), settled = Settlement.empty()
     var earned_on = Map<Text, time.Date>()
     for _ in 0..6 {
-      (round, charges) = world.round_for(settled, world.random_step(edit rng))
+      input = Step.random(world, edit rng).input(world)
+      var round = Round.new(settled, input.budgets, input.rulings)
+      charges = input.log.flat_map(auction => round.add(auction))
       payout = round.payout() catch _ { continue }
       settled = payout.next
       lowered = charges.filter(charge => charge.corrected_price < charge.placement.price)
@@ -607,12 +616,12 @@ test "giving the unrepriced days' logs again makes up all that a late fraud ruli
     (log, all) = world.inputs()
     nights = [1, 2, 3].map(day => log.filter(auction => auction.day == january(day)))
     fraud = Rulings { fraudulent_bidders: all.fraudulent_bidders }
-    earlier = world.round_on(Settlement.empty(), nights[0] + nights[1], Rulings {}).payout()
-    late = world.round_on(earlier.next, nights[2], fraud)
+    earlier = world.input_of(nights[0] + nights[1]).round_on(Settlement.empty()).payout()
+    late = world.input_of(nights[2], fraud).round_on(earlier.next)
     paid = late.payout() catch UnmatchedRuling(_) { continue }
 
     missed = log.filter(auction => late.unrepriced_days().has(auction.day))
-    payments = world.round_on(paid.next, missed, Rulings {}).payout().payments
+    payments = world.input_of(missed).round_on(paid.next).payout().payments
     for name, statement in world.correct(log, fraud) {
       expect payments[name].credit() == statement.total.credit()
       if payments[name].due() > 0 { underpaid += 1 }
@@ -628,7 +637,7 @@ test "a budget that's mended the safe way never pays too much, and ends with the
     wrong = busy_world(seed)
     right = World { ..wrong, second_day_budget: seed % 13 }
     (log, rulings) = wrong.inputs()
-    var settled = wrong.round_on(Settlement.empty(), log, rulings).payout().next
+    var settled = wrong.input_of(log, rulings).round_on(Settlement.empty()).payout().next
     for _, edit account in settled.advertisers {
       account.paid = 0
       edit day = account.days.get(january(2)) else continue
@@ -636,9 +645,9 @@ test "a budget that's mended the safe way never pays too much, and ends with the
       day = SettledDay { ..day, budget, invalid_views: 0, inflated_prices: 0 }
     }
 
-    meanwhile = right.round_on(settled, [], Rulings {}).payout()
+    meanwhile = right.input_of([]).round_on(settled).payout()
     that_day = log.filter(auction => auction.day == january(2))
-    mended = right.round_on(meanwhile.next, that_day, Rulings {}).payout()
+    mended = right.input_of(that_day).round_on(meanwhile.next).payout()
     at_first = wrong.correct(log, rulings)
     for name, statement in right.correct(log, rulings) {
       expect meanwhile.payments[name].due() + mended.payments[name].due()
@@ -648,12 +657,6 @@ test "a budget that's mended the safe way never pays too much, and ends with the
   }
 
   expect changed >= 100
-}
-
-fn World.round_on(self, settled: Settlement, log: [Auction], rulings: Rulings) -> Round {
-  var round = Round.new(settled, @budgets_by_name(), rulings)
-  for auction in log { _ = round.add(auction) }
-  round
 }
 
 test "rounds on one log end with the same credits as one run with all their rulings" (
@@ -680,7 +683,7 @@ fn expect_rounds_match_one_run(world: World, rounds_by_ruling: [Few]) {
 
   var settled = Settlement.empty(), credits = Map<Text, (Money, Money)>()
   for rulings in dealt {
-    payout = world.round_on(settled, log, rulings).payout()
+    payout = world.input_of(log, rulings).round_on(settled).payout()
     settled = payout.next
     for name, payment in payout.payments {
       credits[name] = (payment.invalid_views, payment.inflated_prices)
@@ -694,19 +697,15 @@ fn expect_rounds_match_one_run(world: World, rounds_by_ruling: [Few]) {
   }
 }
 
-// The step's round on the daily budgets, with each of the world's amounts in quarters of a cent.
-fn World.larger_round(self, settled: Settlement, step: Step) -> Round {
+// The step's input on the daily budgets, with each of the world's amounts in quarters of a cent.
+fn scaled_input(world: World, step: Step) -> RoundInput {
   scale = 2_500
-  seen = @seen_by(step, step.ruled, if step.names_fraudster { @fraudster } else { none })
-  (log, rulings) = seen.inputs()
-  var budgets = Map<Text, Budget>()
-  for name in Name.all {
-    budgets[name.name] = Budget { daily: Money.units(@budgets[Int(name)] * scale) }
+  var input = step.input(world)
+  for _, edit budget in input.budgets {
+    budget = Budget { daily: budget.daily.map(daily => daily * scale) }
   }
 
-  var round = Round.new(settled, budgets, rulings)
-  for number, auction in log {
-    if not step.logged[number] { continue }
+  for edit auction in input.log {
     bids = auction.bids.map(bid => Bid {
       ..bid,
       amount: bid.amount * scale,
@@ -717,10 +716,10 @@ fn World.larger_round(self, settled: Settlement, step: Step) -> Round {
       }),
     })
 
-    _ = round.add(Auction { ..auction, bids })
+    auction = Auction { ..auction, bids }
   }
 
-  round
+  input
 }
 
 const model_cent = 10_000
@@ -749,8 +748,8 @@ test "any mix of exact rounds and rounds in cents matches the model, and records
     world = busy_world(seed)
     var rng = random.new(seed + 4_000), settled = Settlement.empty(), sent = Map<Text, Int>()
     for _ in 0..6 {
-      step = world.random_step(edit rng)
-      round = world.larger_round(settled, step)
+      input = scaled_input(world, Step.random(world, edit rng))
+      round = input.round_on(settled)
       exact = round.payout() catch e {
         expect round.payout(:cent) fails refusal and "{refusal}" == "{e}"
         continue
@@ -782,7 +781,7 @@ test "any mix of exact rounds and rounds in cents matches the model, and records
         expect settled.advertisers[name].paid.units == sent[name]
       }
 
-      again = world.larger_round(settled, step).payout(unit)
+      again = input.round_on(settled).payout(unit)
       expect again.next == settled and again.payments.all((_, payment) => payment.due() == 0)
     }
   }
