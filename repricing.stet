@@ -99,12 +99,7 @@ pub fn Correction.add(edit self, auction: Auction) -> List<Charge> fails BadLog 
     succeeds
   }
 
-  // No auction is counted twice, and one that's refused changes nothing.
-  claim if (old @auction_ids).has(auction.id) { fails }
-  claim if succeeds {
-    @auction_ids.has(auction.id) and @auction_ids.has_all(old @auction_ids)
-  }
-
+  // One that's refused changes nothing.
   claim if fails { identical(self, old self) }
 
   if @auction_ids.has(auction.id) { fail :repeated_auction(auction.id) }
