@@ -34,7 +34,7 @@ pub spec fn has_auction_on(log: [Auction], id: Text, day: time.Date) -> Bool {
 // Whether the log has this auction on that day, with an invalid bid or view.
 pub spec fn has_ruled_auction(log: [Auction], rulings: Rulings, id: Text, day: time.Date) -> Bool {
   any auction in log {
-    auction.id == id and auction.day == day and rulings.apply_to(auction)
+    auction.id == id and auction.day == day and rulings.has_match_in(auction)
   }
 }
 

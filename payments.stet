@@ -59,9 +59,12 @@ CreditTooLarge is Shown {
   }
 }
 
+// A cent, for claims. It isn't worked out from `one_cent`, so that a slip there fails a proof.
+pub const millionths_per_cent = 10_000
+
 // The most millionths that can be paid in this unit, out of so many.
 pub spec fn Unit.floor(self, millionths: Int) -> Int {
-  if self is :cent { millionths / 10_000 * 10_000 } else { millionths }
+  if self is :cent { millionths / millionths_per_cent * millionths_per_cent } else { millionths }
 }
 
 // The credit is rounded once, and its inflated prices are whatever isn't invalid views.
@@ -91,7 +94,7 @@ pub fn payment_for(advertiser: Text, account: Account, unit: Unit = :millionth) 
   claim if succeeds {
     shown = max(result.credit().units - result.paid.units, 0)
     is_too_much = shown > 0 and account.paid.units + shown > account.credit()
-    result.due().units == if is_too_much { shown - 10_000 } else { shown }
+    result.due().units == if is_too_much { shown - millionths_per_cent } else { shown }
   }
 
   // Unless a fraction of a cent was rounded off `paid`, the amounts balance.

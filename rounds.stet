@@ -25,7 +25,7 @@ import ./log_facts {
   has_any_placement, has_auction, has_auction_on, has_day, has_placement, has_ruled_auction,
   is_unmatched, logged_prices,
 }
-import ./payments { CreditTooLarge, Payment, Unit, payment_for }
+import ./payments { CreditTooLarge, Payment, Unit, millionths_per_cent, payment_for }
 import ./repricing {
   BadLog, Correction, UnmatchedRuling, charges_follow_placements, lower_prices_have_rulings,
 }
@@ -91,7 +91,7 @@ pub fn Round.add(edit self, auction: Auction) -> List<Charge> fails BadLog {
 
   charges = @correction.add(auction)
   @days.add(auction.day)
-  if @correction.rulings.apply_to(auction) or @settled.auctions.has(auction.id) {
+  if @correction.rulings.has_match_in(auction) or @settled.auctions.has(auction.id) {
     @auctions[auction.id] = auction.day
   }
 

@@ -52,7 +52,7 @@ pub spec fn Ruling.matches(self, auction: Auction) -> Bool {
 }
 
 // Whether the auction has an invalid bid or view. An ad that wasn't shown has no view.
-pub fn Rulings.apply_to(self, auction: Auction) -> Bool {
+pub fn Rulings.has_match_in(self, auction: Auction) -> Bool {
   claim result == any ruling: Ruling { @has(ruling) and ruling.matches(auction) }
 
   prove every bid in auction.bids {

@@ -18,10 +18,10 @@ pub data SettledDay {
   where inflated_prices <= spent - invalid_views, "the credit is above what was spent",
     inflated_prices <= budget - invalid_views, "the credit is above the budget"
 
-// Only `auctions` has a default, since a file that had lost another field would pay the same credit
-// again.
 pub data Account { paid: Amount, days: Map<time.Date, SettledDay> }
 
+// Only `auctions` has a default. A file that had lost any other field, here or in an account, would
+// pay the same credit again.
 pub data Settlement {
   rulings: Rulings,
   advertisers: Map<Text, Account>,

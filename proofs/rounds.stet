@@ -139,7 +139,7 @@ proof fn credits_are_remembered(
 ) {
   require are_in_turn(rounds, payouts, units)
 
-  claim if any round in rounds { round.credits(auction, day) } {
+  claim if any round in rounds { round.has_lowered_price(auction, day) } {
     payouts[rounds.size - 1].next.auctions.get(auction) == day
   }
 
@@ -151,7 +151,7 @@ proof fn credits_are_remembered(
 }
 
 proof fn credit_needs_a_ruling(round: Round, id: Text, day: time.Date) {
-  claim if round.credits(id, day) {
+  claim if round.has_lowered_price(id, day) {
     has_ruled_auction(round.correction.log, round.correction.rulings, id, day)
   }
 

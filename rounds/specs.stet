@@ -148,10 +148,12 @@ pub spec fn Round.gives_fraud_no_credit(self, payout: Payout) -> Bool {
 }
 
 pub spec fn Payout.leaves_nobody_a_cent_short(self) -> Bool {
-  every _, account in @next.advertisers { account.credit() - account.paid.units < 10_000 }
+  every _, account in @next.advertisers {
+    account.credit() - account.paid.units < millionths_per_cent
+  }
 }
 
 // Whether a bank can send what's due.
 pub spec fn Payout.is_in_whole_cents(self) -> Bool {
-  every _, payment in @payments { payment.due().units % 10_000 == 0 }
+  every _, payment in @payments { payment.due().units % millionths_per_cent == 0 }
 }

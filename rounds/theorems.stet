@@ -63,7 +63,7 @@ pub proof fn rounds_end_like_one_run(
 }
 
 // Whether the round lowered a price in this auction, and had it on this day.
-pub spec fn Round.credits(self, auction: Text, day: time.Date) -> Bool {
+pub spec fn Round.has_lowered_price(self, auction: Text, day: time.Date) -> Bool {
   any charge in @correction.ledger.charges {
     charge.auction == auction
       and charge.day == day
@@ -83,8 +83,8 @@ pub proof fn no_auction_earns_on_two_days(rounds: [Round], payouts: [Payout], un
   require are_in_turn(rounds, payouts, units)
 
   claim every auction: Text, day: time.Date, other: time.Date {
-    if (any round in rounds { round.credits(auction, day) })
-        and any round in rounds { round.credits(auction, other) } {
+    if (any round in rounds { round.has_lowered_price(auction, day) })
+        and any round in rounds { round.has_lowered_price(auction, other) } {
       day == other
     }
   } by {
