@@ -31,17 +31,19 @@ README.md defines a placement's rule price and its surcharge.
 - An ad that wasn't shown has no view. So a new ruling on its view is refused, and a settled one doesn't make its auction remembered.
 - Blank lines in the log are skipped.
 - An unknown JSON field is refused. The message names it as the JSON spells it, such as `\u001b` for an escape character, and cuts a long name to 100 bytes and `...`. The exception is `"stet_version": 1`, which is ignored among the fields of any input. Any other value of that field is refused.
+- `--first`, `--cents` and `--save` each need `--by payment`. `--settled` works with any report. Its rulings then apply and needn't match the log, but those reports, and the warning of surcharges, cover only the log's days.
 - A settlement's fields are all required, except `auctions` and those inside `rulings`, so a file that has lost its `paid` never counts as nothing paid.
 - Of several faults, an unmatched ruling or a missing budget is reported first, then a conflict with a settled day, then one with a remembered auction, and then a credit that's too large. Each is refused with any `--by`.
 
 ### Output
 - Names in a report are escaped, for spreadsheets and terminals. A ' goes wherever a formula could start, which may be before a name or inside it, so `a,=b` is printed as `a,'=b`. A control character, a line break or a direction mark is printed as an escape, such as `\u{1b}`. Where a name already has `\u{`, that backslash is printed as `\u{5c}`.
-- Warnings come before the report, with the one about surcharges first, and refused input gets none. The first auction with a surcharge is the first in the log's order.
+- Warnings come before the report, with the one about surcharges first, and refused input gets none. Surcharges count whether or not a ruling touches them, and the first is in the log's order. The warnings and refusals are the same with `--cents`, and keep their exact amounts.
 
 ### Rounds
-- A day is in the log if any auction is on it, even one in which no ad was shown. An auction with an invalid bid is remembered even if no ad was shown in it.
+- A day is in the log if any auction is on it, even one in which no ad was shown. An auction with an invalid bid or view is remembered even if it earned no credit, or no ad was shown in it.
 - A date is settled if any advertiser has it among its `days`, even a fraudulent one. The warning of kept days counts each such date once. One that's only in `auctions` has nothing to reprice, and isn't warned of.
 - The limit on a credit applies after the round, so a settlement that's above it is accepted if the round brings it down.
 - An advertiser stays in the settlement for good, even with no credit and no days. So does a remembered auction, even if its ruling is withdrawn.
 - A saved settlement has its names, days, rulings and auctions in order, so the order of the input doesn't change its bytes. Auctions' ids are ordered as text, there and in a refusal, so `a10` comes before `a9`.
-- `--save` takes a link or a folder to be a file that's already there. If a file appears while the command runs, it's kept, and the command exits with 3 after its report.
+- If `--save` names a file, a link or a folder that's already there, the command prints no report and exits with 2. If a file appears while the command runs, it's kept, and the command exits with 3 after its report.
+- A kill or a power cut during the save leaves the whole settlement or none, and may leave a hidden temporary file beside it.

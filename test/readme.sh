@@ -1,5 +1,6 @@
 #!/bin/sh
-# Runs the three rounds in README.md as they're written there, and compares what they print.
+# Runs the correction and the three rounds in README.md as they're written there, and compares what
+# they print.
 set -eu
 
 project=$(dirname "$0")/..
@@ -7,10 +8,10 @@ cp -R "$project/demo" demo
 mkdir tmp
 ln -s "$PROGRAM" tmp/main
 
-sed -n -e '/^## Paying in rounds/,/^\*\*Pay /s/^    //p' \
-  -e '/^### In whole cents/,/^## /s/^    //p' "$project/README.md" > shown
+sed -n '/^## Correcting a log/,/^### Warnings/s/^    //p' "$project/README.md" |
+  grep -vx 'stet build' > shown
 grep -e '--' shown > commands
-test "$(grep -c '^tmp/main ' commands)" = 3
+test "$(grep -c '^tmp/main ' commands)" = 4
 
 sh -e commands > out
 grep -v -e '--' shown | diff - out
