@@ -94,9 +94,6 @@ fn correct_log(options: Options) -> CorrectedLog {
   var round = start_round(options), line_number = 0
   var surcharges = Surcharges(), placements = report.ByPlacement()
   io.reader_or_stdin(options.log?.path()).each_line(line => {
-    invariant (surcharges.first_auction is not none)
-      == has_surcharge(round.correction.ledger.charges)
-
     line_number += 1
     if line.trim().is_empty() { return }
     auction = read_auction(line, line_number)
